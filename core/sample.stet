@@ -1,0 +1,64 @@
+// A weighted sample, in the form that the rest of the package works on.
+
+import math
+import ./jacobi { Point }
+import ./problem { Problem }
+
+// The points are the distinct values in ascending order, and their weights are positive shares that
+// add up to 1. `total_weight` is what the weights added up to before that.
+pub type Sample { pub readonly points: List<Point>, pub readonly total_weight: F64 }
+  where points.size > 0
+
+pub fn Sample.new(values: [F64], weights: [F64]) -> Sample {
+  if values.size != weights.size { fail Problem.sizes_differ }
+  if values.find_where(x => not x.is_finite()) is some(at) { fail Problem.bad_value(at) }
+  if weights.find_where(w => not is_weight(w)) is some(at) { fail Problem.bad_weight(at) }
+
+  Sample.of_points(List.filled_by(values.size, k => Point { at: values[k], weight: weights[k] }))
+}
+
+pub fn is_weight(number: F64) -> Bool { number.is_finite() and number >= 0.0 }
+
+// The points have to be finite, with no negative weight.
+pub fn Sample.of_points(take points: List<Point>) -> Sample {
+  heaviest = points.max_by(point => point.weight)?.weight else 0.0
+  if heaviest == 0.0 { fail Problem.no_weight }
+
+  // Weights are divided by the heaviest before they're added, so that no sum can overflow.
+  for edit point in points { point.weight /= heaviest }
+  points.sort_by(point => point.at)
+
+  var merged = merge_repeats(points)
+  total = math.sum_of(merged, point => point.weight)
+  for edit point in merged { point.weight /= total }
+  merged.retain(point => point.weight > 0.0)
+  Sample { points: merged, total_weight: total * heaviest }
+}
+
+fn merge_repeats(sorted: [Point]) -> List<Point> {
+  var merged = List<Point>(), start = 0
+  for end in 1..=sorted.size {
+    if end < sorted.size and sorted[end].at == sorted[start].at { continue }
+    weight = math.sum_of(sorted[start..end], point => point.weight)
+    merged.push(Point { at: sorted[start].at, weight })
+    start = end
+  }
+
+  merged
+}
+
+pub fn Sample.low(self) -> F64 { @points[0].at }
+pub fn Sample.high(self) -> F64 { @points[@points.size - 1].at }
+
+// Returns the first place by which half of the weight has been passed. The points are in order.
+pub fn median(points: [Point]) -> F64 {
+  require points.size > 0
+
+  var left = math.sum_of(points, point => point.weight) / 2.0
+  for point in points[..points.size - 1] {
+    left -= point.weight
+    if left <= 0.0 { return point.at }
+  }
+
+  points[points.size - 1].at
+}

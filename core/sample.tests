@@ -1,0 +1,20 @@
+test "values are sorted, repeats are merged, and those with no weight are left out" {
+  sample = Sample.new([3.0, -0.0, 9.0, 3.0, 0.0], [4.0, 1.0, 0.0, 2.0, 1.0])
+  expect sample.points == [Point { at: 0.0, weight: 0.25 }, Point { at: 3.0, weight: 0.75 }]
+  expect sample.total_weight == 8.0
+  expect (sample.low(), median(sample.points), sample.high()) == (0.0, 3.0, 3.0)
+}
+
+test "weights may be as large or as small as an F64" {
+  weight = each(F64.max_value(), 5e-324)
+  sample = Sample.new([1.0, 2.0], [weight, weight])
+  expect sample.points.map(point => point.weight) == [0.5, 0.5]
+}
+
+test "a sample that makes no sense is refused" {
+  expect Sample.new([], []) fails :no_weight
+  expect Sample.new([1.0], [0.0]) fails :no_weight
+  expect Sample.new([1.0], [1.0, 1.0]) fails :sizes_differ
+  expect Sample.new([1.0, each(F64.nan(), F64.infinity())], [1.0, 0.0]) fails :bad_value(1)
+  expect Sample.new([1.0, 2.0], [each(F64.nan(), F64.infinity(), -1.0), 1.0]) fails :bad_weight(0)
+}
