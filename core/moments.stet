@@ -1,0 +1,81 @@
+// What a rule has to reproduce, and how closely.
+//
+// Two polynomials of each degree are tried. A power of the distance from the median is sensitive to
+// the tails, but at a high degree it sees little else. The Chebyshev polynomial on the data's range
+// is equally sensitive everywhere, but sees little of a light tail.
+
+import math
+import ./frame { Frame }
+import ./jacobi { Point }
+
+// The weighted sums for one degree. `magnitude` is that of the power's absolute value, and is the
+// scale on which an error in `power` is judged.
+pub data Moment { power: F64 = 0.0, magnitude: F64 = 0.0, chebyshev: F64 = 0.0 }
+
+// Points are taken this many at a time, so that their running products stay in the cache.
+const batch_size = 512
+
+// Returns the points' moments of each degree from 0 to `degree`.
+pub fn moments_of(points: [Point], frame: Frame, degree: Size) -> List<Moment> {
+  var moments = List.filled(degree + 1, Moment {})
+  for batch in points.chunks(batch_size) { add_batch(edit moments, batch, frame) }
+  moments
+}
+
+simd fn add_batch(edit moments: [Moment], points: [Point], frame: Frame) {
+  units = points.map(point => frame.to_unit(point.at))
+  across = units.map(unit => (2.0 * unit - frame.low - frame.high) / (frame.high - frame.low))
+
+  // Each term has its weight in it. Chebyshev's polynomial of degree -1 is that of degree 1.
+  var powers = points.map(point => point.weight)
+  var current = copy powers
+  var previous = List.filled_by(points.size, k => current[k] * across[k])
+  for edit moment in moments {
+    moment.power += math.sum(powers)
+    moment.magnitude += math.sum_of(powers, power => power.abs())
+    moment.chebyshev += math.sum(current)
+    for k in 0..points.size {
+      powers[k] *= units[k]
+      previous[k] = 2.0 * across[k] * current[k] - previous[k]
+    }
+
+    swap(edit previous, edit current)
+  }
+}
+
+// The moments that a rule has to match.
+pub type Target { pub readonly frame: Frame, moments: List<Moment>, tolerance: F64 }
+
+pub fn Target.new(points: [Point], frame: Frame, degree: Size, tolerance: F64) -> Target {
+  Target { frame, moments: moments_of(points, frame, degree), tolerance }
+}
+
+// Data that lies far from 0, such as timestamps, has few digits left for its nodes. Rounding them
+// is forgiven up to this share of the data's radius. Beyond it, rounding has broken the rule.
+const coarsest_grain = 1e-6
+
+// Returns the difference between two moments of this degree, as a multiple of the error that's
+// allowed. It's infinite if they can't be compared, and never NaN.
+pub fn Target.misfit(self, degree: Size, a: Moment, b: Moment) -> F64 {
+  require degree < @moments.size
+
+  // A moment that has underflowed would match anything that's small.
+  magnitude = @moments[degree].magnitude
+  if magnitude < F64.smallest_normal() { return F64.infinity() }
+
+  shift = F64(degree) * min(@frame.grain(), coarsest_grain)
+  slope = if degree == 0 { 0.0 } else { @moments[degree - 1].magnitude }
+  power = (a.power - b.power).abs() / (@tolerance * magnitude + shift * slope)
+  chebyshev = (a.chebyshev - b.chebyshev).abs() / (@tolerance + 2.0 * shift)
+  if power.is_nan() or chebyshev.is_nan() { F64.infinity() } else { max(power, chebyshev) }
+}
+
+// Returns whether the points reproduce every moment from degree 0 to `degree`.
+pub fn Target.is_met(self, points: [Point], degree: Size) -> Bool {
+  if degree >= @moments.size { return false }
+  for k, moment in moments_of(points, @frame, degree) {
+    if @misfit(k, moment, @moments[k]) > 1.0 { return false }
+  }
+
+  true
+}
