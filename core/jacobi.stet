@@ -50,14 +50,21 @@ fn isolate_first(edit rows: [Row]) -> Bool {
   false
 }
 
-// Counts the leading rows that are joined to each other by more than rounding error.
+// Counts the leading rows that are joined to each other.
 fn block_size(rows: [Row]) -> Size {
   for k in 1..rows.size {
-    scale = rows[k - 1].diagonal.abs() + rows[k].diagonal.abs()
-    if rows[k - 1].beside.abs() <= F64.epsilon() * scale { return k }
+    if are_apart(rows[k - 1], rows[k]) { return k }
   }
 
   rows.size
+}
+
+// Returns whether cutting two rows apart would change no more than rounding does. The usual test
+// looks only at the diagonal, and would cut off a node whose weight is tiny before it had any.
+fn are_apart(upper: Row, lower: Row) -> Bool {
+  rounding = F64.epsilon() * (upper.diagonal.abs() + lower.diagonal.abs())
+  (a, b) = (upper.component.abs(), lower.component.abs())
+  upper.beside == 0.0 or upper.beside.abs() < rounding * (min(a, b) / max(a, b))
 }
 
 // One implicit QL step with Wilkinson's shift. It works from the bottom up, which keeps the small

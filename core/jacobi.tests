@@ -38,3 +38,8 @@ test "a matrix that's empty or holds a NaN has no rule" {
   expect gaussian_points([Step { alpha: 0.0, beta: 1.0 }, Step { alpha: F64.nan(), beta: 1.0 }])
     is none
 }
+
+test "a node that's barely joined to the rest still gets its weight" {
+  points = points_of([Step { alpha: 0.0, beta: 1.0 }, Step { alpha: 1.0, beta: 1e-100 }])
+  expect (points[1].weight / 1e-100).is_near(1.0, 1e-14)
+}

@@ -1,5 +1,12 @@
 // Why a call was refused. A position counts from 0, in the list that the caller passed.
-pub type Problem = no_weight | bad_value(Int) | bad_weight(Int) | sizes_differ
+pub type Problem =
+  | no_weight
+  | bad_value(Int)
+  | bad_weight(Int)
+  | sizes_differ
+  | too_few_nodes
+  | bad_tolerance
+  | nothing_verified
 
 Problem is Shown {
   fn text(self) -> Text {
@@ -8,6 +15,9 @@ Problem is Shown {
       :bad_value(at) => "value {at} isn't a finite number"
       :bad_weight(at) => "weight {at} is negative or isn't finite"
       :sizes_differ => "there has to be one weight for each value"
+      :too_few_nodes => "a rule needs at least one node"
+      :bad_tolerance => "the tolerance has to be above 0 and below 1"
+      :nothing_verified => "not even the smallest rule could be verified to the tolerance"
     }
   }
 }

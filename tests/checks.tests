@@ -1,0 +1,59 @@
+// What every rule has to satisfy, written from the spec and with none of the package's code.
+
+import math
+import quadrature { Rule }
+import random
+
+pub fn expect_well_formed(rule: Rule, low: F64, high: F64) {
+  expect rule.nodes.size > 0 and rule.nodes.size == rule.weights.size
+  expect rule.nodes.all(node => low <= node <= high)
+  for k in 1..rule.nodes.size { expect rule.nodes[k - 1] < rule.nodes[k] }
+  expect rule.weights.all(weight => weight > 0.0)
+  expect rule.weights.sum().is_near(1.0, 1e-9)
+}
+
+pub fn expect_near(found: [F64], wanted: [F64], tolerance: F64) {
+  expect found.size == wanted.size
+  for k in 0..found.size { expect found[k].is_near(wanted[k], tolerance) }
+}
+
+pub fn weighted_mean(values: [F64], weights: [F64], model: fn(F64) -> F64) -> F64 {
+  math.exact_dot(values.map(model), weights) / math.exact_sum(weights)
+}
+
+// Compares each power of the distance from `origin`, up to the degree that the rule reports.
+pub fn expect_moments(rule: Rule, values: [F64], weights: [F64], origin: F64, tolerance: F64) {
+  radius = values.map(x => (x - origin).abs()).max() else panic("no values")
+  for k in 0..=rule.degree {
+    wanted = weighted_mean(values, weights, x => ((x - origin) / radius).powi(k))
+    size = weighted_mean(values, weights, x => ((x - origin) / radius).abs().powi(k))
+    expect rule.mean(x => ((x - origin) / radius).powi(k)).is_near(wanted, tolerance * size)
+  }
+}
+
+// Chebyshev, Markov and Stieltjes showed that a Gaussian rule's running total of weights crosses
+// the data's at every node. Unlike a high power, this notices a node that's misplaced in the bulk.
+pub fn expect_interlacing(rule: Rule, values: [F64], weights: [F64]) {
+  blur = 1e-12 * (rule.high - rule.low)
+  for k, node in rule.nodes {
+    below = weighted_mean(values, weights, x => if x < node - blur { 1.0 } else { 0.0 })
+    up_to = weighted_mean(values, weights, x => if x <= node + blur { 1.0 } else { 0.0 })
+    expect rule.weights[..k].sum() <= up_to + 1e-9 and below <= rule.weights[..k + 1].sum() + 1e-9
+  }
+}
+
+pub fn ones(size: Size) -> List<F64> { List.filled(size, 1.0) }
+
+pub type Shape = normal | skewed | heavy_tailed | dice | two_clusters | with_outlier
+
+pub fn draw(shape: Shape, size: Size, seed: Int) -> List<F64> {
+  var rng = random.new(seed)
+  List.filled_by(size, k => match shape {
+    :normal => rng.normal()
+    :skewed => (2.0 * rng.normal()).exp()
+    :heavy_tailed => rng.normal() / rng.normal()
+    :dice => F64(rng.between(1, 20))
+    :two_clusters => F64(k % 2) + 1e-3 * rng.normal()
+    :with_outlier => if k == 0 { 1e6 } else { rng.float() }
+  })
+}
