@@ -3,17 +3,21 @@
 
 pub module
 
+import ./core/ends
 import ./core/frame { Frame }
 import ./core/moments { Target }
 import ./core/problem
-import ./core/rule
+import ./core/rule { Request }
 import ./core/sample { Sample, median }
 
+pub type Ends = ends.Ends
 pub type Outcome = rule.Outcome
 pub type Problem = problem.Problem
 pub type Rule = rule.Rule
 
 pub data Options {
+  // The ends of the range that have to be nodes. They count toward the number of nodes.
+  ends: Ends = :neither,
   // How far a rule's moments may be from the data's, as a share of their size.
   tolerance: F64 = 1e-9,
 }
@@ -34,14 +38,15 @@ pub fn from_weighted_sample(
 ) -> Rule fails problem.Problem {
   check_request(count, options)
   sample = Sample.new(values, weights)
-  if sample.points.size <= count { return rule.whole_sample(sample) }
+  if sample.points.size <= count { return rule.whole_sample(sample, options.ends) }
 
   frame = Frame.new(sample.low(), median(sample.points), sample.high())
-  target = Target.new(sample.points, frame, 2 * count - 1, options.tolerance)
-  rule.largest_rule(sample, target, count)
+  target = Target.new(sample.points, frame, options.ends.degree(count), options.tolerance)
+  request = Request { count, ends: options.ends, low: sample.low(), high: sample.high() }
+  rule.largest_rule(sample, target, request)
 }
 
 fn check_request(count: Int, options: Options) {
-  if count < 1 { fail Problem.too_few_nodes }
+  if count < options.ends.fewest_nodes() { fail Problem.too_few_nodes }
   if not (0.0 < options.tolerance < 1.0) { fail Problem.bad_tolerance }
 }

@@ -4,6 +4,7 @@ pub type Problem =
   | bad_value(Int)
   | bad_weight(Int)
   | sizes_differ
+  | bad_density(F64)
   | too_few_nodes
   | bad_tolerance
   | nothing_verified
@@ -15,7 +16,8 @@ Problem is Shown {
       :bad_value(at) => "value {at} isn't a finite number"
       :bad_weight(at) => "weight {at} is negative or isn't finite"
       :sizes_differ => "there has to be one weight for each value"
-      :too_few_nodes => "a rule needs at least one node"
+      :bad_density(x) => "the density is negative or isn't finite at {x}"
+      :too_few_nodes => "a rule needs at least one node, or two if both ends are fixed"
       :bad_tolerance => "the tolerance has to be above 0 and below 1"
       :nothing_verified => "not even the smallest rule could be verified to the tolerance"
     }

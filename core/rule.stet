@@ -1,5 +1,7 @@
 // A one-dimensional rule, and the search for the largest one that passes verification.
 
+import ./ends { Ends, pin }
+import ./frame { Frame }
 import ./jacobi { Point, Step, gaussian_points }
 import ./moments { Target }
 import ./orthogonal { recurrence }
@@ -22,6 +24,7 @@ pub type Rule {
   pub readonly weights: List<F64>,
   pub readonly degree: Size,
   pub readonly outcome: Outcome,
+  pub readonly ends: Ends,
   pub readonly low: F64,
   pub readonly high: F64,
   pub readonly total_weight: F64,
@@ -40,33 +43,38 @@ pub fn Rule.integral<E>(self, model: fn(F64) -> F64 fails E) -> F64 fails E {
 }
 
 // Returns the rule that's the sample itself.
-pub fn whole_sample(sample: Sample) -> Rule {
+pub fn whole_sample(sample: Sample, ends: Ends) -> Rule {
   Rule {
     nodes: sample.points.map(point => point.at),
     weights: sample.points.map(point => point.weight),
     degree: 2 * sample.points.size - 1,
     outcome: :whole_sample,
+    ends,
     low: sample.low(),
     high: sample.high(),
     total_weight: sample.total_weight,
   }
 }
 
-// Returns the largest rule of at most `count` nodes that meets the target.
-pub fn largest_rule(sample: Sample, target: Target, count: Size) -> Rule {
-  steps = recurrence(target.frame.unit_points(sample.points), count)
-  for (size, degree) in attempts(steps.size) {
-    points = candidate(steps[..size], sample, target) else continue
-    if not is_well_formed(points, sample.low(), sample.high()) { continue }
-    if not target.is_met(points, degree) { continue }
+// The rule that's wanted: how many nodes, in what range, and which of its ends are among them.
+pub data Request { count: Size, ends: Ends, low: F64, high: F64 }
+
+// Returns the largest rule that meets the target, with no more nodes than were requested.
+pub fn largest_rule(sample: Sample, target: Target, request: Request) -> Rule {
+  Request { count, ends, low, high } = request
+  polynomials = Polynomials.new(sample, target.frame, request)
+  for (size, degree) in attempts(count, ends) {
+    points = polynomials.candidate(size) else continue
+    if not is_well_formed(points, low, high) or not target.is_met(points, degree) { continue }
 
     return Rule {
       nodes: points.map(point => point.at),
       weights: points.map(point => point.weight),
       degree,
-      outcome: if degree == 2 * count - 1 { :as_requested } else { :limited_by_rounding },
-      low: sample.low(),
-      high: sample.high(),
+      outcome: if degree == ends.degree(count) { :as_requested } else { :limited_by_rounding },
+      ends,
+      low,
+      high,
       total_weight: sample.total_weight,
     }
   }
@@ -74,22 +82,52 @@ pub fn largest_rule(sample: Sample, target: Target, count: Size) -> Rule {
   fail Problem.nothing_verified
 }
 
-// Lists each size with the degree that it has to reach, best first. The last resort is one node
-// that's only right for a constant, for data whose mean is too far from any F64.
-fn attempts(count: Size) -> List<(Size, Size)> {
+// Lists each size with the degree that it has to reach, best first. The last resort is only right
+// for a constant, and is for data whose mean is too far from any F64.
+fn attempts(count: Size, ends: Ends) -> List<(Size, Size)> {
   var attempts = List<(Size, Size)>()
-  for size in reverse 1..count + 1 { attempts.push((size, 2 * size - 1)) }
-  attempts.push((1, 0))
+  for size in reverse ends.fewest_nodes()..count + 1 { attempts.push((size, ends.degree(size))) }
+  attempts.push((ends.fewest_nodes(), 0))
   attempts
 }
 
-fn candidate(steps: [Step], sample: Sample, target: Target) -> List<Point>? {
+// The recurrence that all sizes of rule are taken from.
+//
+// Weight that lies exactly on a fixed end is kept out of it, and is added to that node afterward.
+// The rule is the same, but a free node can no longer settle on that end, which would leave `pin`
+// dividing by rounding error.
+type Polynomials { steps: List<Step>, frame: Frame, request: Request, on_low: F64, on_high: F64 }
+
+fn Polynomials.new(sample: Sample, frame: Frame, request: Request) -> Polynomials {
+  points = sample.points[..]
+  start = Int(request.ends.fixes_low and sample.low() == request.low)
+  end = points.size - Int(request.ends.fixes_high and sample.high() == request.high)
+  Polynomials {
+    steps: recurrence(frame.unit_points(points[start..end]), request.count),
+    frame,
+    request,
+    on_low: points[..start].sum(point => point.weight),
+    on_high: points[end..].sum(point => point.weight),
+  }
+}
+
+// Returns the rule of this size, which hasn't been verified.
+fn Polynomials.candidate(self, size: Size) -> List<Point>? {
+  Request { ends, low, high, .. } = @request
+  steps = try pin(@steps, ends, size, @frame.to_unit(low), @frame.to_unit(high))
   var points = try gaussian_points(steps)
 
   // A node that has settled on the sample's last value can be rounded to just past it. It's moved
   // back before the rule is verified, so that this can't hide a larger error.
-  for edit point in points {
-    point.at = target.frame.from_unit(point.at).clamp(sample.low(), sample.high())
+  for edit point in points { point.at = @frame.from_unit(point.at).clamp(low, high) }
+
+  last = points.size - 1
+  if ends.fixes_low {
+    points[0] = Point { at: low, weight: points[0].weight + @on_low }
+  }
+
+  if ends.fixes_high {
+    points[last] = Point { at: high, weight: points[last].weight + @on_high }
   }
 
   points

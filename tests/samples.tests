@@ -1,4 +1,4 @@
-import quadrature { Options, from_sample, from_weighted_sample }
+import quadrature { Ends, Options, from_sample, from_weighted_sample }
 import random
 import ./checks {
   Shape, draw, expect_interlacing, expect_moments, expect_near, expect_well_formed, ones,
@@ -39,13 +39,14 @@ test "any finite numbers give a well-formed rule" (pairs: List<(F64, F64)>, extr
   (values, weights) = (finite.map(pair => pair.0), finite.map(pair => pair.1.abs()))
   var distinct = finite.filter(pair => pair.1 != 0.0).map(pair => pair.0).sorted()
   distinct.dedup()
-  count = 1 + Int(extra) % 8
+  options = Options { ends: each(Ends.all) }
+  count = options.ends.fewest_nodes() + Int(extra) % 8
   if distinct.is_empty() {
-    expect from_weighted_sample(values, weights, count) fails :no_weight
+    expect from_weighted_sample(values, weights, count, options) fails :no_weight
     return
   }
 
-  rule = from_weighted_sample(values, weights, count)
+  rule = from_weighted_sample(values, weights, count, options)
   expect_well_formed(rule, distinct[0], distinct[distinct.size - 1])
   expect rule.nodes.size <= min(count, distinct.size)
 }

@@ -1,0 +1,175 @@
+// Cuts a density's range into pieces, and integrates each in two ways to see how well it's known.
+//
+// A piece is placed by its distance from an edge, which is an end of the range or a break in it.
+// That keeps its digits however close it is to the edge, where the density may be infinite.
+
+import ./ends { pin }
+import ./jacobi { Point, gaussian_points, legendre_steps }
+import ./problem { Problem }
+import ./sample { is_weight }
+
+// One side of an edge. `direction` is 1 or -1.
+pub data Ray { edge: F64, direction: F64 }
+
+pub fn Ray.at(self, distance: F64) -> F64 { @edge + @direction * distance }
+
+fn Ray.distance_to(self, x: F64) -> F64 { (x - @edge).abs() }
+
+// Closer to the edge than this, there are too few F64s to see how the density behaves.
+fn Ray.closest(self) -> F64 { max(16.0 * F64.epsilon() * @edge.abs(), 1e-300) }
+
+pub type Span =
+  // From the edge to this distance.
+  | tip(Ray, F64)
+  // From one distance to another.
+  | panel(Ray, F64, F64)
+
+// `fine` stands for the density over the span, and `rough` is a second opinion. Their weights are
+// positive, and haven't been scaled to add up to 1.
+pub data Piece { span: Span, fine: List<Point>, rough: List<Point> }
+
+// A panel's fine points are a Gaussian rule on each half. The rough ones include its ends and its
+// middle, or a jump just beside one of those would be hidden from both.
+const fine_rule: List<Point> =
+  on_each_half(gaussian_points(legendre_steps(16)) else panic("no rule"))
+
+const rough_rule: List<Point> = lobatto_points(17) else panic("no rule")
+
+fn on_each_half(points: [Point]) -> List<Point> {
+  [0.0, 0.5].flat_map(start => points.map(point => Point {
+    at: start + point.at / 2.0,
+    weight: point.weight / 2.0,
+  }))
+}
+
+fn lobatto_points(size: Size) -> List<Point>? {
+  gaussian_points(try pin(legendre_steps(size), :both, size, 0.0, 1.0))
+}
+
+// A first tip is this share of its ray's length, and a first panel is at most that share.
+const first_tip = 1e-9
+const widest_panel = 1.0 / 16.0
+
+// Returns the first spans between two edges. They shrink toward both, to find weight at any scale.
+pub fn spans_between(low: F64, high: F64) -> List<Span> {
+  length = high / 2.0 - low / 2.0
+  [Ray { edge: low, direction: 1.0 }, Ray { edge: high, direction: -1.0 }].flat_map(ray => {
+    tip = min(max(first_tip * length, ray.closest()), length)
+    [Span.tip(ray, tip)] + panels(ray, tip, length, near => min(near, widest_panel * length))
+  })
+}
+
+fn panels(ray: Ray, from: F64, to: F64, width_at: fn(F64) -> F64) -> List<Span> {
+  var spans = List<Span>(), near = from
+  while near < to {
+    far = min(near + width_at(near), to)
+    spans.push(:panel(ray, near, far))
+    near = far
+  }
+
+  spans
+}
+
+// Returns smaller spans that cover this one, or none if it's as small as it can be.
+pub fn Span.split(self) -> List<Span>? {
+  match self {
+    :tip(ray, far) => {
+      near = max(far / 16.0, ray.closest())
+      if near >= far { return none }
+      [Span.tip(ray, near)] + panels(ray, near, far, distance => distance)
+    }
+    :panel(ray, near, far) => {
+      middle = near + (far - near) / 2.0
+      if far - near <= 4.0 * F64.epsilon() * far { return none }
+      [Span.panel(ray, near, middle), Span.panel(ray, middle, far)]
+    }
+  }
+}
+
+pub fn Span.sample<E>(self, density: fn(F64) -> F64 fails E) -> Piece {
+  (fine, rough) = match self {
+    :tip(ray, far) => tip_points(ray, far, density)
+    :panel(ray, near, far) => (
+      panel_points(fine_rule, ray, near, far, density),
+      panel_points(rough_rule, ray, near, far, density),
+    )
+  }
+
+  Piece {
+    span: self,
+    fine: fine.filter(point => point.weight > 0.0),
+    rough: rough.filter(point => point.weight > 0.0),
+  }
+}
+
+fn panel_points<E>(
+  rule: [Point],
+  ray: Ray,
+  near: F64,
+  far: F64,
+  density: fn(F64) -> F64 fails E,
+) -> List<Point> {
+  rule.map(point => {
+    distance = near + (far - near) * point.at
+    Point {
+      at: ray.at(distance),
+      weight: (far - near) * point.weight * height(ray, distance, density),
+    }
+  })
+}
+
+// A tip is never sampled at the edge. The density is taken to follow a power of the distance there,
+// which is how weight is found closer to the edge than any F64 is.
+fn tip_points<E>(
+  ray: Ray,
+  far: F64,
+  density: fn(F64) -> F64 fails E,
+) -> (List<Point>, List<Point>) {
+  outer = height(ray, far, density)
+  middle = height(ray, far / 2.0, density)
+  inner = height(ray, far / 4.0, density)
+
+  // The weight within a distance d is taken to be proportional to d^order.
+  (order, second_order) = (1.0 + (outer / middle).log2(), 1.0 + (middle / inner).log2())
+  if not is_integrable(order) or not is_integrable(second_order) {
+    // All of this is a guess, so there's no second opinion to cancel it.
+    return ([Point { at: ray.at(far / 2.0), weight: far * max(outer, max(middle, inner)) }], [])
+  }
+
+  // The rough points have their weight at the tip's two ends, so that its width counts as an error.
+  rough_weight = far * outer / (second_order + 1.0)
+  (
+    [Point { at: ray.at(far * order / (order + 1.0)), weight: far * outer / order }],
+    [
+      Point { at: ray.edge, weight: rough_weight / second_order },
+      Point { at: ray.at(far), weight: rough_weight },
+    ],
+  )
+}
+
+// The margin keeps rounding from giving 1 / x, whose order is 0, a huge but finite weight.
+fn is_integrable(order: F64) -> Bool { order > 1e-6 and order.is_finite() }
+
+// Returns the density at this distance. Close to an edge that isn't 0, the nearest F64 can be a
+// good part of the distance away, so there a power of the distance is fitted to the F64s on each
+// side.
+fn height<E>(ray: Ray, distance: F64, density: fn(F64) -> F64 fails E) -> F64 {
+  x = ray.at(distance)
+  (reached, here) = (ray.distance_to(x), evaluate(x, density))
+  if reached == distance or reached == 0.0 or distance > 1e-3 * ray.edge.abs() { return here }
+
+  neighbor = x.nextafter(ray.direction * (distance - reached) * F64.infinity())
+  if neighbor == ray.edge { return here }
+  there = evaluate(neighbor, density)
+  if here == 0.0 or there == 0.0 { return here }
+
+  step = ray.distance_to(neighbor) - reached
+  share = ((distance - reached) / reached).log1p() / (step / reached).log1p()
+  here.pow(1.0 - share) * there.pow(share)
+}
+
+fn evaluate<E>(x: F64, density: fn(F64) -> F64 fails E) -> F64 {
+  value = density(x)
+  if not is_weight(value) { fail Problem.bad_density(x) }
+  value
+}
