@@ -3,6 +3,7 @@
 
 pub module
 
+import ./core/density { first_spans, settle }
 import ./core/ends
 import ./core/frame { Frame }
 import ./core/moments { Target }
@@ -20,11 +21,15 @@ pub data Options {
   ends: Ends = :neither,
   // How far a rule's moments may be from the data's, as a share of their size.
   tolerance: F64 = 1e-9,
+  // For a density: places inside its range where it's infinite, or has a very narrow peak.
+  breaks: List<F64> = [],
+  // For a density: how often its range may be subdivided, at about 100 evaluations each. One that's
+  // noisy would otherwise be subdivided forever.
+  max_splits: Int = 100_000,
 }
 
 // Returns the Gaussian rule of `count` nodes for values that all count the same.
-pub fn from_sample(values: [F64], count: Int, options: Options = Options {}) -> Rule
-    fails problem.Problem {
+pub fn from_sample(values: [F64], count: Int, options: Options = Options {}) -> Rule fails Problem {
   from_weighted_sample(values, List.filled(values.size, 1.0), count, options)
 }
 
@@ -35,7 +40,7 @@ pub fn from_weighted_sample(
   weights: [F64],
   count: Int,
   options: Options = Options {},
-) -> Rule fails problem.Problem {
+) -> Rule fails Problem {
   check_request(count, options)
   sample = Sample.new(values, weights)
   if sample.points.size <= count { return rule.whole_sample(sample, options.ends) }
@@ -43,6 +48,27 @@ pub fn from_weighted_sample(
   frame = Frame.new(sample.low(), median(sample.points), sample.high())
   target = Target.new(sample.points, frame, options.ends.degree(count), options.tolerance)
   request = Request { count, ends: options.ends, low: sample.low(), high: sample.high() }
+  rule.largest_rule(sample, target, request)
+}
+
+// Returns the Gaussian rule of `count` nodes for a density from `low` to `high`. Its integral
+// needn't be 1, and it may be infinite at the ends, at 0 and at the breaks, where it isn't
+// evaluated.
+pub fn from_density<E>(
+  density: fn(F64) -> F64 fails E,
+  low: F64,
+  high: F64,
+  count: Int,
+  options: Options = Options {},
+) -> Rule fails Problem | E {
+  check_request(count, options)
+  if count > options.max_splits { fail Problem.too_many_nodes }
+  if not (low < high and low.is_finite() and high.is_finite()) { fail Problem.bad_range }
+  if options.breaks.find_where(x => x.is_nan()) is some(at) { fail Problem.bad_break(at) }
+
+  request = Request { count, ends: options.ends, low, high }
+  spans = first_spans(low, high, options.breaks)
+  (sample, target) = settle(density, spans, request, options.tolerance, options.max_splits)
   rule.largest_rule(sample, target, request)
 }
 

@@ -45,9 +45,16 @@ simd fn add_batch(edit moments: [Moment], points: [Point], frame: Frame) {
 
 // The moments that a rule has to match.
 pub type Target { pub readonly frame: Frame, moments: List<Moment>, tolerance: F64 }
+  where moments.size > 0
 
 pub fn Target.new(points: [Point], frame: Frame, degree: Size, tolerance: F64) -> Target {
   Target { frame, moments: moments_of(points, frame, degree), tolerance }
+}
+
+pub fn Target.degree(self) -> Size { @moments.size - 1 }
+
+pub fn Target.up_to(self, degree: Size) -> Target {
+  Target { ..self, moments: @moments.first_items(degree + 1) }
 }
 
 // Data that lies far from 0, such as timestamps, has few digits left for its nodes. Rounding them

@@ -86,6 +86,8 @@ pub fn Span.split(self) -> List<Span>? {
   }
 }
 
+pub fn Span.can_split(self) -> Bool { @split() is not none }
+
 pub fn Span.sample<E>(self, density: fn(F64) -> F64 fails E) -> Piece {
   (fine, rough) = match self {
     :tip(ray, far) => tip_points(ray, far, density)

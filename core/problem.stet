@@ -4,8 +4,12 @@ pub type Problem =
   | bad_value(Int)
   | bad_weight(Int)
   | sizes_differ
+  | bad_range
+  | bad_break(Int)
   | bad_density(F64)
+  | not_integrable
   | too_few_nodes
+  | too_many_nodes
   | bad_tolerance
   | nothing_verified
 
@@ -16,6 +20,11 @@ Problem is Shown {
       :bad_value(at) => "value {at} isn't a finite number"
       :bad_weight(at) => "weight {at} is negative or isn't finite"
       :sizes_differ => "there has to be one weight for each value"
+      :bad_range => "the range's low end has to be below its high end"
+      :bad_break(at) => "break {at} isn't a number"
+      :not_integrable =>
+        "the density's integral is infinite, or didn't settle to the tolerance within max_splits"
+      :too_many_nodes => "a density's rule can't have more nodes than max_splits"
       :bad_density(x) => "the density is negative or isn't finite at {x}"
       :too_few_nodes => "a rule needs at least one node, or two if both ends are fixed"
       :bad_tolerance => "the tolerance has to be above 0 and below 1"

@@ -16,9 +16,12 @@ pub type Outcome =
   | whole_sample
   // Rounding broke each larger rule.
   | limited_by_rounding
+  // The density's higher moments are infinite, or couldn't be computed to the tolerance.
+  | limited_by_density
 
 // The weights add up to 1, and the rule was verified on polynomials up to `degree`. `low` and
-// `high` are the data's range, and `total_weight` is the sum of the sample's weights.
+// `high` are the data's range, and `total_weight` is the sum of the sample's weights, or the
+// density's integral.
 pub type Rule {
   pub readonly nodes: List<F64>,
   pub readonly weights: List<F64>,
@@ -62,8 +65,10 @@ pub data Request { count: Size, ends: Ends, low: F64, high: F64 }
 // Returns the largest rule that meets the target, with no more nodes than were requested.
 pub fn largest_rule(sample: Sample, target: Target, request: Request) -> Rule {
   Request { count, ends, low, high } = request
-  polynomials = Polynomials.new(sample, target.frame, request)
-  for (size, degree) in attempts(count, ends) {
+  attempts = attempts_up_to(target.degree(), count, ends)
+  (best_size, best_degree) = attempts[0]
+  polynomials = Polynomials.new(sample, target.frame, Request { ..request, count: best_size })
+  for (size, degree) in attempts {
     points = polynomials.candidate(size) else continue
     if not is_well_formed(points, low, high) or not target.is_met(points, degree) { continue }
 
@@ -71,7 +76,13 @@ pub fn largest_rule(sample: Sample, target: Target, request: Request) -> Rule {
       nodes: points.map(point => point.at),
       weights: points.map(point => point.weight),
       degree,
-      outcome: if degree == ends.degree(count) { :as_requested } else { :limited_by_rounding },
+      outcome: if degree < best_degree {
+        :limited_by_rounding
+      } else if degree < ends.degree(count) {
+        :limited_by_density
+      } else {
+        :as_requested
+      },
       ends,
       low,
       high,
@@ -83,10 +94,13 @@ pub fn largest_rule(sample: Sample, target: Target, request: Request) -> Rule {
 }
 
 // Lists each size with the degree that it has to reach, best first. The last resort is only right
-// for a constant, and is for data whose mean is too far from any F64.
-fn attempts(count: Size, ends: Ends) -> List<(Size, Size)> {
+// for a constant, and is for data whose mean doesn't exist or is too far from any F64.
+fn attempts_up_to(max_degree: Size, count: Size, ends: Ends) -> List<(Size, Size)> {
   var attempts = List<(Size, Size)>()
-  for size in reverse ends.fewest_nodes()..count + 1 { attempts.push((size, ends.degree(size))) }
+  for size in reverse ends.fewest_nodes()..count + 1 {
+    if ends.degree(size) <= max_degree { attempts.push((size, ends.degree(size))) }
+  }
+
   attempts.push((ends.fewest_nodes(), 0))
   attempts
 }

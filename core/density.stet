@@ -1,0 +1,164 @@
+// Turns a density into a weighted sample with the same moments, by splitting its pieces until their
+// two opinions agree.
+
+import math
+import ./frame { Frame }
+import ./jacobi { Point }
+import ./moments { Moment, Target, moments_of }
+import ./pieces { Piece, Span, spans_between }
+import ./problem { Problem }
+import ./rule { Request }
+import ./sample { Sample, median }
+
+// Pieces are split until their errors add up to this share of what's allowed. The margin is for a
+// jump, where the two opinions can be closer to each other than to the truth.
+const error_goal = 0.01
+
+// Returns the spans to start from. 0 is always an edge, since so many densities are centered there
+// or are infinite there.
+pub fn first_spans(low: F64, high: F64, breaks: [F64]) -> List<Span> {
+  var edges = [low, high] + (breaks + [0.0]).filter(x => low < x < high)
+  edges.sort()
+  edges.dedup()
+
+  var spans = List<Span>()
+  for k in 1..edges.size { spans.append(spans_between(edges[k - 1], edges[k])) }
+  spans
+}
+
+// Returns the sample, and a target that has those of the request's moments that could be settled.
+pub fn settle<E>(
+  density: fn(F64) -> F64 fails E,
+  spans: [Span],
+  request: Request,
+  tolerance: F64,
+  max_splits: Int,
+) -> (Sample, Target) {
+  var pieces = sample_all(spans, density), splits_left = max_splits
+  loop {
+    // Half of the tolerance is for the sample's own error, and half is for the rule's.
+    survey = Survey.of(pieces, request, tolerance / 2.0)
+
+    // Until some weight is found, it may be anywhere that's left.
+    doubtful = if survey is some(found) {
+      found.doubtful(pieces)
+    } else {
+      pieces.map(piece => piece.span.can_split())
+    }
+
+    splits = doubtful.count(is_doubtful => is_doubtful)
+    if splits == 0 or splits > splits_left {
+      found = survey else fail Problem.no_weight
+      return found.conclude(pieces)
+    }
+
+    splits_left -= splits
+    pieces = split_marked(pieces, doubtful, density)
+  }
+}
+
+fn sample_all<E>(spans: [Span], density: fn(F64) -> F64 fails E) -> List<Piece> {
+  var pieces = spans.map(span => span.sample(density))
+
+  // An empty tip is kept, since the weight may all be closer to the edge than it has looked.
+  pieces.retain(piece => piece.span is :tip(_, _) or piece.fine.size + piece.rough.size > 0)
+  pieces
+}
+
+fn split_marked<E>(
+  take pieces: List<Piece>,
+  marks: [Bool],
+  density: fn(F64) -> F64 fails E,
+) -> List<Piece> {
+  var next = List<Piece>()
+  for k, piece in take pieces {
+    if marks[k] and piece.span.split() is some(parts) {
+      next.append(sample_all(parts, density))
+    } else {
+      next.push(piece)
+    }
+  }
+
+  next
+}
+
+// The moments of all the pieces so far, which are what each piece's error is judged against.
+type Survey { total: F64, target: Target }
+
+// Returns none if the pieces have no weight.
+fn Survey.of(pieces: [Piece], request: Request, tolerance: F64) -> Survey? {
+  points = pieces.flat_map(piece => piece.fine)
+  total = math.sum_of(points, point => point.weight)
+  if total == 0.0 { return none }
+  if not total.is_finite() { fail Problem.not_integrable }
+
+  degree = request.ends.degree(request.count)
+  target = Target.new(shares(points, total), frame_around(pieces, request), degree, tolerance)
+  Survey { total, target }
+}
+
+fn shares(points: [Point], total: F64) -> List<Point> {
+  points.map(point => Point { ..point, weight: point.weight / total })
+}
+
+// Returns a frame that holds the fixed ends, and each point that has weight.
+fn frame_around(pieces: [Piece], request: Request) -> Frame {
+  var low = if request.ends.fixes_low { request.low } else { F64.infinity() }
+  var high = if request.ends.fixes_high { request.high } else { -F64.infinity() }
+
+  // The median needn't be exact, so each piece's weight is put on one of its points.
+  var lumps = List<Point>()
+  for piece in pieces {
+    for point in piece.fine + piece.rough {
+      (low, high) = (min(low, point.at), max(high, point.at))
+    }
+
+    if piece.fine.max_by(point => point.weight) is some(heaviest) {
+      lumps.push(Point { at: heaviest.at, weight: piece.fine.sum(point => point.weight) })
+    }
+  }
+
+  lumps.sort_by(lump => lump.at)
+  Frame.new(low, median(lumps), high)
+}
+
+// Returns how far the piece's two opinions are apart at each degree, in units of what's allowed.
+fn Survey.errors(self, piece: Piece, degree: Size) -> List<F64> {
+  fine = moments_of(shares(piece.fine, @total), @target.frame, degree)
+  rough = moments_of(shares(piece.rough, @total), @target.frame, degree)
+  List.filled_by(degree + 1, k => @target.misfit(k, fine[k], rough[k]))
+}
+
+// Returns the degree up to which the chosen pieces' errors add up to no more than is allowed, or
+// none if even their total weight is too uncertain.
+fn Survey.settled_degree(self, pieces: [Piece], is_chosen: fn(Piece) -> Bool) -> Size? {
+  degree = @target.degree()
+
+  // A moment that can't be compared is unsettled even if no piece is chosen.
+  var totals = List.filled_by(degree + 1, k => @target.misfit(k, Moment {}, Moment {}))
+  for piece in pieces {
+    if not is_chosen(piece) { continue }
+    for k, error in @errors(piece, degree) { totals[k] += error }
+  }
+
+  Size.of((totals.find_where(total => total > 1.0) else totals.size) - 1)
+}
+
+// Marks the pieces that should be split.
+fn Survey.doubtful(self, pieces: [Piece]) -> List<Bool> {
+  // No work is spent on a moment that's spoiled by pieces that can't be improved.
+  degree = @settled_degree(pieces, piece => not piece.span.can_split()) else 0
+  errors = pieces.map(piece => if piece.span.can_split() {
+    @errors(piece, degree).max() else panic("there's an error for degree 0")
+  } else {
+    0.0
+  })
+
+  is_done = errors.sum() <= error_goal
+  errors.map(error => not is_done and error > error_goal / F64(pieces.size))
+}
+
+fn Survey.conclude(self, pieces: [Piece]) -> (Sample, Target) {
+  degree = @settled_degree(pieces, _ => true) else fail Problem.not_integrable
+  (Sample.of_points(pieces.flat_map(piece => piece.fine)), @target.up_to(degree))
+}

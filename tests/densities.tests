@@ -1,0 +1,112 @@
+import math { pi }
+import quadrature { Ends, Options, Rule, from_density }
+import ./checks { expect_near, expect_well_formed }
+
+// Compares the rule with a formula for the mean of x^k, where x is never negative.
+fn expect_exact(rule: Rule, count: Int, moment: fn(F64) -> F64) {
+  expect (rule.nodes.size, rule.outcome) == (count, :as_requested)
+  expect_well_formed(rule, rule.low, rule.high)
+  for k in 0..=rule.degree {
+    expect (rule.mean(x => x.powi(k)) / moment(F64(k))).is_near(1.0, 1e-9)
+  }
+}
+
+test "an even weight gives the Gauss-Legendre rule" {
+  rule = from_density(_ => 1.0, -1.0, 1.0, 3)
+  expect_near(rule.nodes, [-(0.6.sqrt()), 0.0, 0.6.sqrt()], 1e-13)
+  expect_near(rule.weights, [5.0 / 18.0, 8.0 / 18.0, 5.0 / 18.0], 1e-13)
+  expect (rule.degree, rule.outcome, rule.low, rule.high) == (5, :as_requested, -1.0, 1.0)
+  expect rule.integral(x => x * x).is_near(2.0 / 3.0, 1e-13)
+}
+
+test "fixed ends give the Gauss-Radau and Gauss-Lobatto rules" {
+  radau = from_density(_ => 1.0, -1.0, 1.0, 2, Options { ends: :low })
+  expect radau.nodes[0] == -1.0 and radau.degree == 2
+  expect_near(radau.nodes + radau.weights, [-1.0, 1.0 / 3.0, 0.25, 0.75], 1e-13)
+
+  lobatto = from_density(_ => 1.0, -1.0, 1.0, 4, Options { ends: :both })
+  expect lobatto.nodes[0] == -1.0 and lobatto.nodes[3] == 1.0 and lobatto.degree == 5
+  expect_near(lobatto.nodes, [-1.0, -(0.2.sqrt()), 0.2.sqrt(), 1.0], 1e-13)
+  expect_near(lobatto.weights, [1.0 / 12.0, 5.0 / 12.0, 5.0 / 12.0, 1.0 / 12.0], 1e-13)
+}
+
+test "Chebyshev's weight, which is infinite at both ends, gives his nodes" {
+  count = each(1, 6, 40)
+  rule = from_density(x => 1.0 / (1.0 - x * x).sqrt(), -1.0, 1.0, count)
+  expect_near(
+    rule.nodes,
+    List.filled_by(count, k => -((F64(k) + 0.5) * pi / F64(count)).cos()),
+    1e-10,
+  )
+  expect_near(rule.weights, List.filled(count, 1.0 / F64(count)), 1e-10)
+  expect rule.total_weight.is_near(pi, 1e-10)
+}
+
+test "beta densities get their moments, however steep their ends are" {
+  (a, b) = each((2.0, 5.0), (0.1, 0.1), (1.5, 0.02), (300.0, 200.0))
+  options = Options { ends: each(Ends.all) }
+  rule = from_density(x => x.pow(a - 1.0) * (1.0 - x).pow(b - 1.0), 0.0, 1.0, 5, options)
+  expect_exact(rule, 5, k => {
+    ((a + k).ln_gamma() - a.ln_gamma() + (a + b).ln_gamma() - (a + b + k).ln_gamma()).exp()
+  })
+}
+
+test "an end needn't follow a power" {
+  expect_exact(from_density(x => -x.ln(), 0.0, 1.0, 8), 8, k => 1.0 / (k + 1.0).powi(2))
+}
+
+test "a jump is found wherever it is" (place: u16) {
+  jump = (F64(place) + 1.0) / 65538.0
+  rule = from_density(x => if x < jump { 3.0 } else { 1.0 }, 0.0, 1.0, 3)
+  expect_exact(rule, 3, k => (2.0 * jump.pow(k + 1.0) + 1.0) / (k + 1.0) / (2.0 * jump + 1.0))
+}
+
+test "a break lets the density be infinite inside its range" {
+  options = Options { breaks: [7.0, 0.3, 0.3] }
+  rule = from_density(x => 1.0 / (x - 0.3).abs().sqrt(), -0.7, 1.3, 2, options)
+  expect_near(rule.nodes, [0.3 - 0.2.sqrt(), 0.3 + 0.2.sqrt()], 1e-10)
+}
+
+test "the density's units don't matter" {
+  (start, width, height, tolerance) = each(
+    (0.0, 1e-200, 1.0, 1e-12),
+    (0.0, 1e300, 1e-300, 1e-12),
+    (1.0, 1.0, 1e-250, 1e-12),
+    (1e9, 1.0, 1.0, 1e-6),
+  )
+
+  rule = from_density(x => height * (-(x - start) / width).exp(), start, start + width, 4)
+  expect rule.outcome == :as_requested
+  plain = from_density(x => (-x).exp(), 0.0, 1.0, 4)
+  expect_near(rule.nodes.map(x => (x - start) / width), plain.nodes, tolerance)
+}
+
+test "weight is found in a tiny part of a wide range" {
+  expect_exact(from_density(x => (-x).exp(), 0.0, 1e30, 3), 3, k => (k + 1.0).gamma())
+}
+
+test "a noisy density is refused, unless the tolerance allows for its noise" {
+  options = Options { max_splits: 500 }
+  expect from_density(x => F64(F32(1.0 + x)), 0.0, 1.0, 3, options) fails :not_integrable
+  rule = from_density(x => F64(F32(1.0 + x)), 0.0, 1.0, 3, Options { ..options, tolerance: 1e-5 })
+  expect rule.outcome == :as_requested and rule.mean(x => x).is_near(5.0 / 9.0, 1e-5)
+}
+
+test "a density that makes no sense is refused" {
+  expect from_density(_ => 1.0, 1.0, each(1.0, 0.0, F64.nan()), 2) fails :bad_range
+  expect from_density(_ => 1.0, 0.0, 1.0, 2, Options { breaks: [F64.nan()] }) fails :bad_break(0)
+  expect from_density(_ => 1.0, 0.0, 1.0, 0) fails :too_few_nodes
+  expect from_density(_ => 1.0, 0.0, 1.0, Int.max_value()) fails :too_many_nodes
+  expect from_density(_ => 0.0, 0.0, 1.0, 2) fails :no_weight
+  expect from_density(x => x, -1.0, 1.0, 2) fails :bad_density(_)
+  expect from_density(x => 1.0 / (1.0 - x), 0.0, 1.0, 2) fails :not_integrable
+  expect from_density(_ => 1e300, 0.0, 1e300, 2) fails :not_integrable
+}
+
+type Unavailable {}
+
+fn unavailable(_x: F64) -> F64 { fail Unavailable {} }
+
+test "a density's failure reaches the caller" {
+  expect from_density(unavailable, 0.0, 1.0, 2) fails Unavailable {}
+}
