@@ -51,9 +51,9 @@ pub fn from_weighted_sample(
   rule.largest_rule(sample, target, request)
 }
 
-// Returns the Gaussian rule of `count` nodes for a density from `low` to `high`. Its integral
-// needn't be 1, and it may be infinite at the ends, at 0 and at the breaks, where it isn't
-// evaluated.
+// Returns the Gaussian rule of `count` nodes for a density from `low` to `high`, which may be
+// infinite. Its integral needn't be 1, and it may grow without limit at the ends, at 0 and at the
+// breaks, where it isn't evaluated.
 pub fn from_density<E>(
   density: fn(F64) -> F64 fails E,
   low: F64,
@@ -63,11 +63,13 @@ pub fn from_density<E>(
 ) -> Rule fails Problem | E {
   check_request(count, options)
   if count > options.max_splits { fail Problem.too_many_nodes }
-  if not (low < high and low.is_finite() and high.is_finite()) { fail Problem.bad_range }
+  if not (low < high) { fail Problem.bad_range }
+  if options.ends.fixes_low and not low.is_finite() { fail Problem.infinite_end }
+  if options.ends.fixes_high and not high.is_finite() { fail Problem.infinite_end }
   if options.breaks.find_where(x => x.is_nan()) is some(at) { fail Problem.bad_break(at) }
 
   request = Request { count, ends: options.ends, low, high }
-  spans = first_spans(low, high, options.breaks)
+  spans = first_spans(density, low, high, options.breaks)
   (sample, target) = settle(density, spans, request, options.tolerance, options.max_splits)
   rule.largest_rule(sample, target, request)
 }

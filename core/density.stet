@@ -5,7 +5,7 @@ import math
 import ./frame { Frame }
 import ./jacobi { Point }
 import ./moments { Moment, Target, moments_of }
-import ./pieces { Piece, Span, spans_between }
+import ./pieces { Piece, Ray, Span, spans_between, spans_beyond }
 import ./problem { Problem }
 import ./rule { Request }
 import ./sample { Sample, median }
@@ -16,13 +16,30 @@ const error_goal = 0.01
 
 // Returns the spans to start from. 0 is always an edge, since so many densities are centered there
 // or are infinite there.
-pub fn first_spans(low: F64, high: F64, breaks: [F64]) -> List<Span> {
+pub fn first_spans<E>(
+  density: fn(F64) -> F64 fails E,
+  low: F64,
+  high: F64,
+  breaks: [F64],
+) -> List<Span> {
   var edges = [low, high] + (breaks + [0.0]).filter(x => low < x < high)
   edges.sort()
   edges.dedup()
 
   var spans = List<Span>()
-  for k in 1..edges.size { spans.append(spans_between(edges[k - 1], edges[k])) }
+  for k in 1..edges.size {
+    (left, right) = (edges[k - 1], edges[k])
+    spans.append(
+      if not left.is_finite() {
+        spans_beyond(Ray { edge: right, direction: -1.0 }, density)
+      } else if not right.is_finite() {
+        spans_beyond(Ray { edge: left, direction: 1.0 }, density)
+      } else {
+        spans_between(left, right)
+      }
+    )
+  }
+
   spans
 }
 

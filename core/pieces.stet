@@ -23,6 +23,8 @@ pub type Span =
   | tip(Ray, F64)
   // From one distance to another.
   | panel(Ray, F64, F64)
+  // From this distance to infinity, where the density is too small for an F64.
+  | tail(Ray, F64)
 
 // `fine` stands for the density over the span, and `rough` is a second opinion. Their weights are
 // positive, and haven't been scaled to add up to 1.
@@ -59,6 +61,52 @@ pub fn spans_between(low: F64, high: F64) -> List<Span> {
   })
 }
 
+// Returns the first spans from an edge to infinity.
+pub fn spans_beyond<E>(ray: Ray, density: fn(F64) -> F64 fails E) -> List<Span> {
+  tip = max(first_tip, ray.closest())
+  var spans: List<Span> = [:tip(ray, tip)]
+  reach = scan(ray, tip, density) else return spans
+
+  spans.append(panels(ray, tip, reach.distance * scan_ratio, near => near / 4.0))
+  if reach.has_tail { spans.push(:tail(ray, reach.distance)) }
+  spans
+}
+
+// Each probe of a scan is this much farther out than the last.
+const scan_ratio = 1.01
+
+// A scan ends when it's this many times farther out than the last weight that it saw.
+const widest_gap = 1e12
+
+// A density that drops to 0 from below this share of its peak hasn't ended. Its formula has only
+// underflowed, or overflowed in a denominator.
+const faded = 1e-30
+
+// The farthest distance at which a density was positive, and whether it really goes on from there.
+data Reach { distance: F64, has_tail: Bool }
+
+// Returns none if the density was 0 at every probe.
+fn scan<E>(ray: Ray, from: F64, density: fn(F64) -> F64 fails E) -> Reach? {
+  var reach: Reach? = none, distance = from, peak = 0.0, previous: F64? = none
+  while ray.at(distance).abs() < 1e300 {
+    if reach is some(last) and distance / widest_gap > last.distance { break }
+    x = ray.at(distance)
+    value = density(x)
+
+    // Far past where it has died out, a formula such as x^3 * exp(-x) becomes infinity times 0.
+    if value.is_nan() and previous == 0.0 { break }
+    if not is_weight(value) { fail Problem.bad_density(x) }
+
+    peak = max(peak, value)
+    if value > 0.0 { reach = Reach { distance, has_tail: value / peak < faded } }
+    previous = value
+    distance *= scan_ratio
+  }
+
+  found = try reach
+  Reach { ..found, has_tail: found.has_tail or previous != 0.0 }
+}
+
 fn panels(ray: Ray, from: F64, to: F64, width_at: fn(F64) -> F64) -> List<Span> {
   var spans = List<Span>(), near = from
   while near < to {
@@ -83,6 +131,7 @@ pub fn Span.split(self) -> List<Span>? {
       if far - near <= 4.0 * F64.epsilon() * far { return none }
       [Span.panel(ray, near, middle), Span.panel(ray, middle, far)]
     }
+    :tail(_, _) => none
   }
 }
 
@@ -95,6 +144,7 @@ pub fn Span.sample<E>(self, density: fn(F64) -> F64 fails E) -> Piece {
       panel_points(fine_rule, ray, near, far, density),
       panel_points(rough_rule, ray, near, far, density),
     )
+    :tail(ray, near) => ([], [tail_point(ray, near, density)])
   }
 
   Piece {
@@ -147,6 +197,12 @@ fn tip_points<E>(
       Point { at: ray.at(far), weight: rough_weight },
     ],
   )
+}
+
+// A generous guess at the weight in a tail. It's only ever a second opinion, so a moment that
+// depends on it, as an infinite one does, counts as unknown.
+fn tail_point<E>(ray: Ray, near: F64, density: fn(F64) -> F64 fails E) -> Point {
+  Point { at: ray.at(near), weight: 64.0 * near * height(ray, near, density) }
 }
 
 // The margin keeps rounding from giving 1 / x, whose order is 0, a huge but finite weight.

@@ -5,6 +5,7 @@ pub type Problem =
   | bad_weight(Int)
   | sizes_differ
   | bad_range
+  | infinite_end
   | bad_break(Int)
   | bad_density(F64)
   | not_integrable
@@ -21,6 +22,7 @@ Problem is Shown {
       :bad_weight(at) => "weight {at} is negative or isn't finite"
       :sizes_differ => "there has to be one weight for each value"
       :bad_range => "the range's low end has to be below its high end"
+      :infinite_end => "a node can't be fixed at an infinite end"
       :bad_break(at) => "break {at} isn't a number"
       :not_integrable =>
         "the density's integral is infinite, or didn't settle to the tolerance within max_splits"

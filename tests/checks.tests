@@ -31,6 +31,15 @@ pub fn expect_moments(rule: Rule, values: [F64], weights: [F64], origin: F64, to
   }
 }
 
+// Compares the rule with a formula for the mean of x^k, where x is never negative.
+pub fn expect_exact(rule: Rule, count: Int, moment: fn(F64) -> F64) {
+  expect (rule.nodes.size, rule.outcome) == (count, :as_requested)
+  expect_well_formed(rule, rule.low, rule.high)
+  for k in 0..=rule.degree {
+    expect (rule.mean(x => x.powi(k)) / moment(F64(k))).is_near(1.0, 1e-9)
+  }
+}
+
 // Chebyshev, Markov and Stieltjes showed that a Gaussian rule's running total of weights crosses
 // the data's at every node. Unlike a high power, this notices a node that's misplaced in the bulk.
 pub fn expect_interlacing(rule: Rule, values: [F64], weights: [F64]) {

@@ -1,15 +1,6 @@
 import math { pi }
-import quadrature { Ends, Options, Rule, from_density }
-import ./checks { expect_near, expect_well_formed }
-
-// Compares the rule with a formula for the mean of x^k, where x is never negative.
-fn expect_exact(rule: Rule, count: Int, moment: fn(F64) -> F64) {
-  expect (rule.nodes.size, rule.outcome) == (count, :as_requested)
-  expect_well_formed(rule, rule.low, rule.high)
-  for k in 0..=rule.degree {
-    expect (rule.mean(x => x.powi(k)) / moment(F64(k))).is_near(1.0, 1e-9)
-  }
-}
+import quadrature { Ends, Options, from_density }
+import ./checks { expect_exact, expect_near }
 
 test "an even weight gives the Gauss-Legendre rule" {
   rule = from_density(_ => 1.0, -1.0, 1.0, 3)

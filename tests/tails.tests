@@ -1,0 +1,70 @@
+import math { tau }
+import quadrature { Options, from_density }
+import ./checks { expect_exact, expect_near }
+
+const infinity = F64.infinity()
+
+fn bell(x: F64) -> F64 { (-x * x / 2.0).exp() }
+
+test "a normal density gives the Gauss-Hermite rule, wherever it lies" {
+  (mean, deviation) = each((0.0, 1.0), (-1000.0, 1.0), (3e-20, 1e-20), (0.0, 1e100))
+  rule = from_density(x => bell((x - mean) / deviation), -infinity, infinity, 3)
+  expect_near(rule.nodes.map(x => (x - mean) / deviation), [-(3.0.sqrt()), 0.0, 3.0.sqrt()], 1e-10)
+  expect_near(rule.weights, [1.0 / 6.0, 2.0 / 3.0, 1.0 / 6.0], 1e-10)
+  expect (rule.total_weight / deviation).is_near(tau.sqrt(), 1e-10)
+}
+
+test "gamma densities get their moments" {
+  shape = each(0.05, 1.0, 4.0, 40.0)
+  options = Options { ends: each(:neither, :low) }
+  rule = from_density(x => x.pow(shape - 1.0) * (-x).exp(), 0.0, infinity, 20, options)
+  expect_exact(rule, 20, k => (shape + k).gamma() / shape.gamma())
+}
+
+test "a lognormal density gets moments that lie far out in its tail" {
+  expect_exact(from_density(x => bell(x.ln()) / x, 0.0, infinity, 8), 8, k => (k * k / 2.0).exp())
+}
+
+test "a second peak is found across a gap where the density is 0" {
+  rule = from_density(x => bell(x) + bell(x - 500.0), -infinity, infinity, 2)
+  expect rule.mean(x => x).is_near(250.0, 1e-7)
+}
+
+test "a break shows where a narrow peak is" {
+  expect from_density(x => bell(x - 1e8), -infinity, infinity, 2) fails :no_weight
+  rule = from_density(x => bell(x - 1e8), -infinity, infinity, 2, Options { breaks: [1e8] })
+  expect_near(rule.nodes, [1e8 - 1.0, 1e8 + 1.0], 1e-7)
+}
+
+test "a density may end before its range does" {
+  rule = from_density(x => if 2.0 < x < 5.0 { 1.0 } else { 0.0 }, -infinity, infinity, 6)
+  expect_exact(rule, 6, k => (5.0.pow(k + 1.0) - 2.0.pow(k + 1.0)) / (k + 1.0) / 3.0)
+}
+
+test "a formula may overflow after it has died out" {
+  logistic = from_density(x => (-x).exp() / (1.0 + (-x).exp()).powi(2), -infinity, infinity, 2)
+  expect logistic.mean(x => x * x).is_near(tau * tau / 12.0, 1e-9)
+}
+
+test "a rule never claims a moment that's infinite" {
+  // Student's t has the moments below its degrees of freedom.
+  (freedom, size, degree) = each((1.0, 1, 0), (2.0, 1, 1), (3.0, 1, 1), (5.0, 2, 3), (6.0, 3, 5))
+  rule =
+    from_density(x => (1.0 + x * x / freedom).pow(-(freedom + 1.0) / 2.0), -infinity, infinity, 5)
+  expect (rule.nodes.size, rule.degree, rule.outcome) == (size, degree, :limited_by_density)
+  expect degree < 2 or rule.mean(x => x * x).is_near(freedom / (freedom - 2.0), 1e-9)
+}
+
+test "a tail that ends by overflow isn't taken for a cutoff" {
+  rule = from_density(x => x.powi(7) / (1.0 + x.powi(10)), 0.0, infinity, 3)
+  expect (rule.degree, rule.outcome) == (1, :limited_by_density)
+}
+
+test "an infinite range has to make sense" {
+  power = each(0, -1)
+  expect from_density(x => (1.0 + x).powi(power), 0.0, infinity, 2) fails :not_integrable
+  expect from_density(x => (1.0 - x * x).sqrt(), 0.0, infinity, 2) fails :bad_density(_)
+  expect from_density(bell, infinity, infinity, 2) fails :bad_range
+  expect from_density(bell, 0.0, infinity, 2, Options { ends: :high }) fails :infinite_end
+  expect from_density(bell, -infinity, 0.0, 2, Options { ends: :both }) fails :infinite_end
+}
