@@ -5,13 +5,13 @@ pub module
 
 import ./core/density { first_spans, settle }
 import ./core/ends
-import ./core/frame { Frame }
-import ./core/moments { Target }
+import ./core/grid
 import ./core/problem
 import ./core/rule { Request }
-import ./core/sample { Sample, median }
+import ./core/sample { Sample }
 
 pub type Ends = ends.Ends
+pub type Grid = grid.Grid
 pub type Outcome = rule.Outcome
 pub type Problem = problem.Problem
 pub type Rule = rule.Rule
@@ -42,13 +42,7 @@ pub fn from_weighted_sample(
   options: Options = Options {},
 ) -> Rule fails Problem {
   check_request(count, options)
-  sample = Sample.new(values, weights)
-  if sample.points.size <= count { return rule.whole_sample(sample, options.ends) }
-
-  frame = Frame.new(sample.low(), median(sample.points), sample.high())
-  target = Target.new(sample.points, frame, options.ends.degree(count), options.tolerance)
-  request = Request { count, ends: options.ends, low: sample.low(), high: sample.high() }
-  rule.largest_rule(sample, target, request)
+  rule.rule_for_sample(Sample.new(values, weights), count, options.ends, options.tolerance)
 }
 
 // Returns the Gaussian rule of `count` nodes for a density from `low` to `high`, which may be
@@ -68,10 +62,23 @@ pub fn from_density<E>(
   if options.ends.fixes_high and not high.is_finite() { fail Problem.infinite_end }
   if options.breaks.find_where(x => x.is_nan()) is some(at) { fail Problem.bad_break(at) }
 
-  request = Request { count, ends: options.ends, low, high }
+  request = Request { count, ends: options.ends, low, high, tolerance: options.tolerance }
   spans = first_spans(density, low, high, options.breaks)
-  (sample, target) = settle(density, spans, request, options.tolerance, options.max_splits)
+  (sample, target) = settle(density, spans, request, options.max_splits)
   rule.largest_rule(sample, target, request)
+}
+
+// Returns a grid for independent inputs, with one coordinate for each rule, that's right for every
+// polynomial whose total degree is at most `degree`. Each rule has to reach that degree, or be its
+// whole sample.
+pub fn sparse_grid(rules: [Rule], degree: Int) -> Grid fails Problem {
+  if rules.is_empty() { fail Problem.no_inputs }
+  if degree < 0 { fail Problem.bad_degree }
+  if rules.find_where(input => not input.reaches(degree)) is some(at) {
+    fail Problem.rule_too_small(at)
+  }
+
+  grid.combine(rules, degree)
 }
 
 fn check_request(count: Int, options: Options) {

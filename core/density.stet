@@ -48,13 +48,11 @@ pub fn settle<E>(
   density: fn(F64) -> F64 fails E,
   spans: [Span],
   request: Request,
-  tolerance: F64,
   max_splits: Int,
 ) -> (Sample, Target) {
   var pieces = sample_all(spans, density), splits_left = max_splits
   loop {
-    // Half of the tolerance is for the sample's own error, and half is for the rule's.
-    survey = Survey.of(pieces, request, tolerance / 2.0)
+    survey = Survey.of(pieces, request)
 
     // Until some weight is found, it may be anywhere that's left.
     doubtful = if survey is some(found) {
@@ -103,13 +101,14 @@ fn split_marked<E>(
 type Survey { total: F64, target: Target }
 
 // Returns none if the pieces have no weight.
-fn Survey.of(pieces: [Piece], request: Request, tolerance: F64) -> Survey? {
+fn Survey.of(pieces: [Piece], request: Request) -> Survey? {
   points = pieces.flat_map(piece => piece.fine)
   total = math.sum_of(points, point => point.weight)
   if total == 0.0 { return none }
   if not total.is_finite() { fail Problem.not_integrable }
 
-  degree = request.ends.degree(request.count)
+  // Half of the tolerance is for the sample's own error, and half is for the rule's.
+  (degree, tolerance) = (request.ends.degree(request.count), request.tolerance / 2.0)
   target = Target.new(shares(points, total), frame_around(pieces, request), degree, tolerance)
   Survey { total, target }
 }

@@ -13,6 +13,9 @@ pub type Problem =
   | too_many_nodes
   | bad_tolerance
   | nothing_verified
+  | no_inputs
+  | bad_degree
+  | rule_too_small(Int)
 
 Problem is Shown {
   fn text(self) -> Text {
@@ -31,6 +34,9 @@ Problem is Shown {
       :too_few_nodes => "a rule needs at least one node, or two if both ends are fixed"
       :bad_tolerance => "the tolerance has to be above 0 and below 1"
       :nothing_verified => "not even the smallest rule could be verified to the tolerance"
+      :no_inputs => "a grid needs at least one rule"
+      :bad_degree => "a grid's degree can't be negative"
+      :rule_too_small(at) => "rule {at} wasn't verified to the grid's degree"
     }
   }
 }

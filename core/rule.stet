@@ -6,7 +6,7 @@ import ./jacobi { Point, Step, gaussian_points }
 import ./moments { Target }
 import ./orthogonal { recurrence }
 import ./problem { Problem }
-import ./sample { Sample }
+import ./sample { Sample, median }
 
 // Why a rule has the size that it has.
 pub type Outcome =
@@ -28,10 +28,14 @@ pub type Rule {
   pub readonly degree: Size,
   pub readonly outcome: Outcome,
   pub readonly ends: Ends,
+  pub readonly tolerance: F64,
   pub readonly low: F64,
   pub readonly high: F64,
   pub readonly total_weight: F64,
 }
+
+// Returns whether the rule is right for every polynomial of this degree.
+pub fn Rule.reaches(self, degree: Int) -> Bool { degree <= @degree or @outcome is :whole_sample }
 
 // Returns the model's weighted average. It's called once at each node, in order.
 pub fn Rule.mean<E>(self, model: fn(F64) -> F64 fails E) -> F64 fails E {
@@ -45,26 +49,37 @@ pub fn Rule.integral<E>(self, model: fn(F64) -> F64 fails E) -> F64 fails E {
   @total_weight * @mean(model)
 }
 
-// Returns the rule that's the sample itself.
-pub fn whole_sample(sample: Sample, ends: Ends) -> Rule {
+// The rule that's wanted: how many nodes, in what range, and which of its ends are among them.
+pub data Request { count: Size, ends: Ends, low: F64, high: F64, tolerance: F64 }
+
+pub fn rule_for_sample(sample: Sample, count: Int, ends: Ends, tolerance: F64) -> Rule {
+  require count >= ends.fewest_nodes()
+
+  if sample.points.size <= count { return whole_sample(sample, ends, tolerance) }
+
+  (low, high) = (sample.low(), sample.high())
+  frame = Frame.new(low, median(sample.points), high)
+  target = Target.new(sample.points, frame, ends.degree(count), tolerance)
+  largest_rule(sample, target, Request { count, ends, low, high, tolerance })
+}
+
+fn whole_sample(sample: Sample, ends: Ends, tolerance: F64) -> Rule {
   Rule {
     nodes: sample.points.map(point => point.at),
     weights: sample.points.map(point => point.weight),
     degree: 2 * sample.points.size - 1,
     outcome: :whole_sample,
     ends,
+    tolerance,
     low: sample.low(),
     high: sample.high(),
     total_weight: sample.total_weight,
   }
 }
 
-// The rule that's wanted: how many nodes, in what range, and which of its ends are among them.
-pub data Request { count: Size, ends: Ends, low: F64, high: F64 }
-
 // Returns the largest rule that meets the target, with no more nodes than were requested.
 pub fn largest_rule(sample: Sample, target: Target, request: Request) -> Rule {
-  Request { count, ends, low, high } = request
+  Request { count, ends, low, high, tolerance } = request
   attempts = attempts_up_to(target.degree(), count, ends)
   (best_size, best_degree) = attempts[0]
   polynomials = Polynomials.new(sample, target.frame, Request { ..request, count: best_size })
@@ -84,6 +99,7 @@ pub fn largest_rule(sample: Sample, target: Target, request: Request) -> Rule {
         :as_requested
       },
       ends,
+      tolerance,
       low,
       high,
       total_weight: sample.total_weight,

@@ -1,0 +1,105 @@
+import quadrature { Ends, Grid, Options, from_density, from_sample, sparse_grid }
+import ./checks { Shape, draw, ones, weighted_mean }
+
+// Lists each way to give `inputs` exponents that add up to at most `degree`.
+fn exponents(inputs: Int, degree: Int) -> List<List<Int>> {
+  var all: List<List<Int>> = [[]]
+  for _ in 0..inputs {
+    all = all.flat_map(start => List.filled_by(degree - start.sum() + 1, k => start + [k]))
+  }
+
+  all
+}
+
+fn monomial(point: [F64], powers: [Int]) -> F64 {
+  var product = 1.0
+  for k, x in point { product *= x.powi(powers[k]) }
+  product
+}
+
+// For independent inputs, a monomial's mean is the product of its factors' means.
+fn expect_total_degree(grid: Grid, samples: [List<F64>]) {
+  for powers in exponents(samples.size, grid.degree) {
+    var wanted = 1.0, size = 1.0
+    for k, values in samples {
+      wanted *= weighted_mean(values, ones(values.size), x => x.powi(powers[k]))
+      size *= weighted_mean(values, ones(values.size), x => x.abs().powi(powers[k]))
+    }
+
+    expect grid.mean(point => monomial(point, powers)).is_near(wanted, 1e-9 * size)
+  }
+}
+
+// A sample of 1 to 4 values makes a short ladder, and one of 30 a full one.
+table Length | size: Size {
+  one        | 1
+  two        | 2
+  four       | 4
+  thirty     | 30
+  forty      | 40
+}
+
+data Input { shape: Shape, length: Length, ends: Ends }
+type Inputs = List<Input> where 1 <= it.size <= 5
+type Degree = Int where 0 <= it <= 6
+
+test "a grid is right for every monomial up to its degree" (inputs: Inputs, degree: Degree) {
+  samples = List.filled_by(inputs.size, k => draw(inputs[k].shape, inputs[k].length.size, k))
+  rules =
+    List.filled_by(inputs.size, k => from_sample(samples[k], 5, Options { ends: inputs[k].ends }))
+  grid = sparse_grid(rules, degree)
+  expect grid.degree == degree and grid.points.size == grid.weights.size
+  expect_total_degree(grid, samples)
+  expect Set.of(grid.points.map(point => "{point}")).size == grid.points.size
+  for point in grid.points {
+    expect point.size == inputs.size
+    for k, x in point { expect rules[k].low <= x <= rules[k].high }
+  }
+}
+
+test "a grid that mixes few-valued inputs with others is sparse, and right" {
+  samples = [2, 30, 3, 30, 1, 30, 30].map(size => draw(:skewed, size, size))
+  grid = sparse_grid(samples.map(values => from_sample(values, 4)), each(5, 6))
+  expect grid.weights.any(weight => weight < 0.0)
+  expect_total_degree(grid, samples)
+}
+
+test "normal inputs take as many points as Heiss and Winschel's table says" {
+  (inputs, degree, size) =
+    each((5, 3, 11), (5, 5, 61), (5, 7, 241), (10, 5, 221), (10, 7, 1581), (20, 5, 841))
+  rule = from_density(x => (-(x - 7.0).powi(2) / 2.0).exp(), -F64.infinity(), F64.infinity(), 4)
+  grid = sparse_grid(List.filled(inputs, rule), degree)
+  expect grid.points.size == size
+  expect grid.mean(point => (point.sum() - 7.0 * F64(inputs)).powi(2)).is_near(F64(inputs), 1e-9)
+}
+
+test "the full product is used when it's no larger" {
+  rule = from_density(_ => 1.0, 0.0, 1.0, 8)
+  grid = sparse_grid([rule, rule], 9)
+  expect grid.points.size == 25 and grid.weights.all(weight => weight > 0.0)
+  expect sparse_grid([rule], 15).points.map(point => point[0]) == rule.nodes
+}
+
+test "an input's fixed ends are in the grid" {
+  rule = from_density(_ => 1.0, 2.0, 3.0, 4, Options { ends: :both })
+  grid = sparse_grid(List.filled(6, rule), each(2, 3, 5))
+  expect grid.points.any(point => point[4] == 2.0) and grid.points.any(point => point[4] == 3.0)
+}
+
+test "whole samples reach any degree" {
+  grid = sparse_grid(List.filled(3, from_sample([0.0, 1.0], 2)), Int.max_value())
+  expect grid.weights == List.filled(8, 0.125)
+}
+
+test "an input whose smaller rules are broken by rounding is used whole" {
+  samples = List.filled_by(4, k => if k == 0 { [1e16, 1e16 + 2.0] } else { draw(:normal, 9, k) })
+  grid = sparse_grid(samples.map(values => from_sample(values, 2)), 3)
+  expect grid.mean(point => point[0] - 1e16).is_near(1.0, 1e-12)
+}
+
+test "a grid that can't be built is refused" {
+  (large, small) = (from_density(_ => 1.0, 0.0, 1.0, 3), from_density(_ => 1.0, 0.0, 1.0, 2))
+  expect sparse_grid([], 1) fails :no_inputs
+  expect sparse_grid([large], -1) fails :bad_degree
+  expect sparse_grid([large, small], 4) fails :rule_too_small(1)
+}
