@@ -8,7 +8,7 @@ import ./core/ends
 import ./core/grid
 import ./core/problem
 import ./core/rule { Request }
-import ./core/sample { Sample }
+import ./core/sample { Sample, first_appearances, is_sample, no_more_than_distinct }
 
 pub type Ends = ends.Ends
 pub type Grid = grid.Grid
@@ -30,6 +30,10 @@ pub data Options {
 
 // Returns the Gaussian rule of `count` nodes for values that all count the same.
 pub fn from_sample(values: [F64], count: Int, options: Options = Options {}) -> Rule fails Problem {
+  claim if succeeds {
+    result.answers(count, options.ends) and fits_sample(result, values)
+  }
+
   from_weighted_sample(values, List.filled(values.size, 1.0), count, options)
 }
 
@@ -41,8 +45,24 @@ pub fn from_weighted_sample(
   count: Int,
   options: Options = Options {},
 ) -> Rule fails Problem {
+  claim if succeeds {
+    result.answers(count, options.ends) and fits_sample(result, values)
+  }
+
+  claim if succeeds { is_sample(values, weights) }
+
   check_request(count, options)
-  rule.rule_for_sample(Sample.new(values, weights), count, options.ends, options.tolerance)
+  sample = Sample.new(values, weights)
+  proof no_more_than_distinct(sample.points, values)
+  rule.rule_for_sample(sample, count, options.ends, options.tolerance)
+}
+
+// True if the rule's range runs between two of the values, and it has no more nodes than there are
+// distinct values.
+spec fn fits_sample(built: Rule, values: [F64]) -> Bool {
+  (any x in values { x == built.low })
+    and (any x in values { x == built.high })
+    and built.nodes.size <= first_appearances(values).size
 }
 
 // Returns the Gaussian rule of `count` nodes for a density from `low` to `high`, which may be
@@ -55,6 +75,12 @@ pub fn from_density<E>(
   count: Int,
   options: Options = Options {},
 ) -> Rule fails Problem | E {
+  claim if succeeds {
+    result.answers(count, options.ends) and result.outcome is not :whole_sample
+  }
+
+  claim if succeeds { result.low == low and result.high == high }
+
   check_request(count, options)
   if count > options.max_splits { fail Problem.too_many_nodes }
   if not (low < high) { fail Problem.bad_range }

@@ -13,6 +13,7 @@ pub type Grid {
   pub readonly weights: List<F64>,
   pub readonly degree: Int,
 }
+  claim @weights.size == @points.size
 
 // Returns the model's weighted average. It's called once at each point, in order.
 pub fn Grid.mean<E>(self, model: fn([F64]) -> F64 fails E) -> F64 fails E {

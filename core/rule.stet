@@ -33,6 +33,22 @@ pub type Rule {
   pub readonly high: F64,
   pub readonly total_weight: F64,
 }
+  claim @nodes.size > 0 and @weights.size == @nodes.size
+  claim every k in 1..@nodes.size { @nodes[k - 1] < @nodes[k] }
+  claim every node in @nodes { @low <= node <= @high }
+  claim every weight in @weights { weight > 0.0 }
+  claim if @ends.fixes_low { @nodes[0] == @low }
+  claim if @ends.fixes_high { @nodes[@nodes.size - 1] == @high }
+
+// True if the rule has the ends that were asked for and no more nodes, and its label is truthful.
+pub spec fn Rule.answers(self, count: Int, ends: Ends) -> Bool {
+  full_degree = 2 * count - 1 - Int(ends.fixes_low) - Int(ends.fixes_high)
+  @ends == ends and @nodes.size <= count and match @outcome {
+    :as_requested => @nodes.size == count and @degree == full_degree
+    :whole_sample => true
+    :limited_by_rounding | :limited_by_density => @degree < full_degree
+  }
+}
 
 // Returns whether the rule is right for every polynomial of this degree.
 pub fn Rule.reaches(self, degree: Int) -> Bool { degree <= @degree or @outcome is :whole_sample }
@@ -54,6 +70,14 @@ pub data Request { count: Size, ends: Ends, low: F64, high: F64, tolerance: F64 
 
 pub fn rule_for_sample(sample: Sample, count: Int, ends: Ends, tolerance: F64) -> Rule {
   require count >= ends.fewest_nodes()
+  claim if succeeds {
+    result.answers(count, ends) and result.nodes.size <= sample.points.size
+  }
+
+  claim if succeeds { result.low == sample.low() and result.high == sample.high() }
+  claim if succeeds {
+    (result.outcome is :whole_sample) == (sample.points.size <= count)
+  }
 
   if sample.points.size <= count { return whole_sample(sample, ends, tolerance) }
 
@@ -79,13 +103,21 @@ fn whole_sample(sample: Sample, ends: Ends, tolerance: F64) -> Rule {
 
 // Returns the largest rule that meets the target, with no more nodes than were requested.
 pub fn largest_rule(sample: Sample, target: Target, request: Request) -> Rule {
+  require request.count >= request.ends.fewest_nodes()
+  claim if succeeds {
+    result.answers(request.count, request.ends) and result.outcome is not :whole_sample
+  }
+
+  claim if succeeds { result.low == request.low and result.high == request.high }
+  claim if succeeds { last Target.is_met(degree: result.degree) returned true }
+
   Request { count, ends, low, high, tolerance } = request
   attempts = attempts_up_to(target.degree(), count, ends)
   (best_size, best_degree) = attempts[0]
   polynomials = Polynomials.new(sample, target.frame, Request { ..request, count: best_size })
   for (size, degree) in attempts {
     points = polynomials.candidate(size) else continue
-    if not is_well_formed(points, low, high) or not target.is_met(points, degree) { continue }
+    if not is_well_formed(points, size, request) or not target.is_met(points, degree) { continue }
 
     return Rule {
       nodes: points.map(point => point.at),
@@ -112,6 +144,12 @@ pub fn largest_rule(sample: Sample, target: Target, request: Request) -> Rule {
 // Lists each size with the degree that it has to reach, best first. The last resort is only right
 // for a constant, and is for data whose mean doesn't exist or is too far from any F64.
 fn attempts_up_to(max_degree: Size, count: Size, ends: Ends) -> List<(Size, Size)> {
+  require count >= ends.fewest_nodes()
+  claim result.size > 0
+  claim every (size, degree) in result {
+    ends.fewest_nodes() <= size <= count and degree <= ends.degree(size)
+  }
+
   var attempts = List<(Size, Size)>()
   for size in reverse ends.fewest_nodes()..count + 1 {
     if ends.degree(size) <= max_degree { attempts.push((size, ends.degree(size))) }
@@ -163,11 +201,12 @@ fn Polynomials.candidate(self, size: Size) -> List<Point>? {
   points
 }
 
-fn is_well_formed(points: [Point], low: F64, high: F64) -> Bool {
-  for k, point in points {
-    if not (low <= point.at <= high and point.weight > 0.0) { return false }
-    if k > 0 and not (points[k - 1].at < point.at) { return false }
-  }
+fn is_well_formed(points: [Point], size: Size, request: Request) -> Bool {
+  Request { ends, low, high, .. } = request
+  if points.size != size or size == 0 { return false }
+  if ends.fixes_low and points[0].at != low { return false }
+  if ends.fixes_high and points[size - 1].at != high { return false }
 
-  true
+  points.all(point => low <= point.at <= high and point.weight > 0.0)
+    and every k in 1..size { points[k - 1].at < points[k].at }
 }

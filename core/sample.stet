@@ -8,8 +8,36 @@ import ./problem { Problem }
 // add up to 1. `total_weight` is what the weights added up to before that.
 pub type Sample { pub readonly points: List<Point>, pub readonly total_weight: F64 }
   where points.size > 0
+  claim is_ascending(@points)
+  claim every point in @points { not point.at.is_nan() and point.weight > 0.0 }
+
+pub spec fn is_ascending(points: [Point]) -> Bool {
+  every j in 0..points.size {
+    every i in 0..j { points[i].at < points[j].at }
+  }
+}
+
+// True if each of the points is at one of the others' places.
+spec fn are_among(points: [Point], others: [Point]) -> Bool {
+  every point in points {
+    any other in others { other.at == point.at }
+  }
+}
+
+pub spec fn is_sample(values: [F64], weights: [F64]) -> Bool {
+  values.size == weights.size
+    and (every x in values { x.is_finite() })
+    and (every w in weights { w.is_finite() and w >= 0.0 })
+}
 
 pub fn Sample.new(values: [F64], weights: [F64]) -> Sample {
+  claim if succeeds { is_sample(values, weights) }
+  claim if succeeds {
+    every point in result.points {
+      any x in values { x == point.at }
+    }
+  }
+
   if values.size != weights.size { fail Problem.sizes_differ }
   if values.find_where(x => not x.is_finite()) is some(at) { fail Problem.bad_value(at) }
   if weights.find_where(w => not is_weight(w)) is some(at) { fail Problem.bad_weight(at) }
@@ -21,6 +49,9 @@ pub fn is_weight(number: F64) -> Bool { number.is_finite() and number >= 0.0 }
 
 // The points have to be finite, with no negative weight.
 pub fn Sample.of_points(take points: List<Point>) -> Sample {
+  require every point in points { not point.at.is_nan() }
+  claim if succeeds { are_among(result.points, old points) }
+
   heaviest = points.max_by(point => point.weight)?.weight else 0.0
   if heaviest == 0.0 { fail Problem.no_weight }
 
@@ -36,6 +67,12 @@ pub fn Sample.of_points(take points: List<Point>) -> Sample {
 }
 
 fn merge_repeats(sorted: [Point]) -> List<Point> {
+  proved require every j in 0..sorted.size {
+    every i in 0..=j { sorted[i].at <= sorted[j].at }
+  }
+
+  claim is_ascending(result) and are_among(result, sorted)
+
   var merged = List<Point>(), start = 0
   for end in 1..=sorted.size {
     if end < sorted.size and sorted[end].at == sorted[start].at { continue }
@@ -61,4 +98,30 @@ pub fn median(points: [Point]) -> F64 {
   }
 
   points[points.size - 1].at
+}
+
+// The position at which each distinct value first appears.
+pub spec fn first_appearances(values: [F64]) -> [Int] {
+  range_list(0, values.size).filter(k => is_first(values, k))
+}
+
+spec fn is_first(values: [F64], k: Int) -> Bool {
+  0 <= k < values.size and every earlier in 0..k { values[earlier] != values[k] }
+}
+
+spec fn position_of(x: F64, values: [F64]) -> Int { values.find_where(value => value == x) else -1 }
+
+// Ascending points that are all among the values are no more than the distinct values.
+pub proof fn no_more_than_distinct(points: [Point], values: [F64]) {
+  require is_ascending(points),
+    every point in points {
+      any x in values { x == point.at }
+    }
+
+  claim points.size <= first_appearances(values).size
+
+  prove every point in points { is_first(values, position_of(point.at, values)) }
+  prove points.all_distinct(point => position_of(point.at, values))
+
+  pigeonhole(points, point => position_of(point.at, values), first_appearances(values))
 }
