@@ -118,6 +118,7 @@ pub fn largest_rule(sample: Sample, target: Target, request: Request) -> Rule {
   for (size, degree) in attempts {
     points = polynomials.candidate(size) else continue
     if not is_well_formed(points, size, request) or not target.is_met(points, degree) { continue }
+    if not sample.is_interlaced_by(points) { continue }
 
     return Rule {
       nodes: points.map(point => point.at),

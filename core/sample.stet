@@ -87,6 +87,34 @@ fn merge_repeats(sorted: [Point]) -> List<Point> {
 pub fn Sample.low(self) -> F64 { @points[0].at }
 pub fn Sample.high(self) -> F64 { @points[@points.size - 1].at }
 
+// Running totals of weight may be this far on the wrong side of each other, through rounding alone.
+const interlacing_slack = 1e-6
+
+// Returns whether the running total of these nodes' weights crosses the sample's at every node, as
+// Chebyshev, Markov and Stieltjes showed that a Gaussian rule's does. Next to a far outlier, the
+// other nodes can be lost to rounding without changing any moment, and only this shows it.
+pub fn Sample.is_interlaced_by(self, nodes: [Point]) -> Bool {
+  var next = 0, sample_total = 0.0, rule_total = 0.0
+  for node in nodes {
+    while next < @points.size and @points[next].at < node.at {
+      sample_total += @points[next].weight
+      next += 1
+    }
+
+    on_node = if @points.get(next) is some(point) and point.at == node.at {
+      point.weight
+    } else {
+      0.0
+    }
+
+    if rule_total > sample_total + on_node + interlacing_slack { return false }
+    rule_total += node.weight
+    if sample_total > rule_total + interlacing_slack { return false }
+  }
+
+  true
+}
+
 // Returns the first place by which half of the weight has been passed. The points are in order.
 pub fn median(points: [Point]) -> F64 {
   require points.size > 0

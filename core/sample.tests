@@ -18,3 +18,11 @@ test "a sample that makes no sense is refused" {
   expect Sample.new([1.0, each(F64.nan(), F64.infinity())], [1.0, 0.0]) fails :bad_value(1)
   expect Sample.new([1.0, 2.0], [each(F64.nan(), F64.infinity(), -1.0), 1.0]) fails :bad_weight(0)
 }
+
+test "a rule interlaces if no node is ahead of its share of the sample, or behind it" {
+  sample = Sample.new([1.0, 2.0, 3.0, 4.0], [1.0, 1.0, 1.0, 1.0])
+  (first, second, is_interlaced) =
+    each((1.5, 3.5, true), (3.0, 4.0, true), (1.0, 2.0, true), (3.5, 4.0, false), (1.0, 1.5, false))
+  nodes = [Point { at: first, weight: 0.5 }, Point { at: second, weight: 0.5 }]
+  expect sample.is_interlaced_by(nodes) == is_interlaced
+}

@@ -75,6 +75,13 @@ test "when rounding breaks a rule, the largest that passes is returned and label
   expect_moments(rule, values, ones(21), 0.0, 1e-9)
 }
 
+test "nodes that a far outlier has drowned in rounding don't pass" {
+  values = draw(:normal, 1000, 1) + [each(1e16, 1e17, -1e20, 9.97e36)]
+  rule = from_sample(values, 5)
+  expect rule.outcome == :limited_by_rounding
+  expect_moments(rule, values, ones(1001), 0.0, 1e-9)
+}
+
 test "no size between the one returned and the one asked for would have passed" {
   values = draw(:skewed, 300, each(1, 2, 3))
   strict = Options { tolerance: 1e-14 }
