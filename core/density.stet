@@ -5,7 +5,7 @@ import math
 import ./frame { Frame }
 import ./jacobi { Point }
 import ./moments { Moment, Target, moments_of }
-import ./pieces { Piece, Ray, Span, spans_between, spans_beyond }
+import ./pieces { Piece, Ray, Span, spans_between, spans_beyond, tip_shrinkage }
 import ./problem { Problem }
 import ./rule { Request }
 import ./sample { Sample, median }
@@ -55,12 +55,13 @@ pub fn settle<E>(
     survey = Survey.of(pieces, request)
 
     // Until some weight is found, it may be anywhere that's left.
-    doubtful = if survey is some(found) {
+    var doubtful = if survey is some(found) {
       found.doubtful(pieces)
     } else {
       pieces.map(piece => piece.span.can_split())
     }
 
+    mark_lagging_tips(edit doubtful, pieces)
     splits = doubtful.count(is_doubtful => is_doubtful)
     if splits == 0 or splits > splits_left {
       found = survey else fail Problem.no_weight
@@ -78,6 +79,23 @@ fn sample_all<E>(spans: [Span], density: fn(F64) -> F64 fails E) -> List<Piece> 
   // An empty tip is kept, since the weight may all be closer to the edge than it has looked.
   pieces.retain(piece => piece.span is :tip(_, _) or piece.fine.size + piece.rough.size > 0)
   pieces
+}
+
+// A tip that looks empty may only be too long to see what's in it. So it has to keep up with the
+// tip on the other side of its edge, where the density may have shown its scale.
+fn mark_lagging_tips(edit marks: [Bool], pieces: [Piece]) {
+  var shortest = Map<u64, F64>()
+  for piece in pieces {
+    :tip(ray, length) = piece.span else continue
+    edit known = shortest.get_or_insert(ray.edge.bits(), length)
+    known = min(known, length)
+  }
+
+  for k, piece in pieces {
+    :tip(ray, length) = piece.span else continue
+    twin = shortest.get(ray.edge.bits()) else panic("each tip's edge was entered above")
+    if length > tip_shrinkage * twin and piece.span.can_split() { marks[k] = true }
+  }
 }
 
 fn split_marked<E>(

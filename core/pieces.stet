@@ -48,15 +48,20 @@ fn lobatto_points(size: Size) -> List<Point>? {
   gaussian_points(try pin(legendre_steps(size), :both, size, 0.0, 1.0))
 }
 
-// A first tip is this share of its ray's length, and a first panel is at most that share.
+// A first tip is this long, or this share of a ray that's shorter than 1.
 const first_tip = 1e-9
+
+// Splitting a tip makes it this many times shorter.
+pub const tip_shrinkage = 16.0
+
+// This is a share of the ray's length.
 const widest_panel = 1.0 / 16.0
 
 // Returns the first spans between two edges. They shrink toward both, to find weight at any scale.
 pub fn spans_between(low: F64, high: F64) -> List<Span> {
   length = high / 2.0 - low / 2.0
   [Ray { edge: low, direction: 1.0 }, Ray { edge: high, direction: -1.0 }].flat_map(ray => {
-    tip = min(max(first_tip * length, ray.closest()), length)
+    tip = min(max(first_tip * min(length, 1.0), ray.closest()), length)
     [Span.tip(ray, tip)] + panels(ray, tip, length, near => min(near, widest_panel * length))
   })
 }
@@ -88,7 +93,7 @@ data Reach { distance: F64, has_tail: Bool }
 // Returns none if the density was 0 at every probe.
 fn scan<E>(ray: Ray, from: F64, density: fn(F64) -> F64 fails E) -> Reach? {
   var reach: Reach? = none, distance = from, peak = 0.0, previous: F64? = none
-  while ray.at(distance).abs() < 1e300 {
+  while ray.at(distance * scan_ratio).is_finite() {
     if reach is some(last) and distance / widest_gap > last.distance { break }
     x = ray.at(distance)
     value = density(x)
@@ -122,7 +127,7 @@ fn panels(ray: Ray, from: F64, to: F64, width_at: fn(F64) -> F64) -> List<Span> 
 pub fn Span.split(self) -> List<Span>? {
   match self {
     :tip(ray, far) => {
-      near = max(far / 16.0, ray.closest())
+      near = max(far / tip_shrinkage, ray.closest())
       if near >= far { return none }
       [Span.tip(ray, near)] + panels(ray, near, far, distance => distance)
     }
@@ -202,7 +207,7 @@ fn tip_points<E>(
 // A generous guess at the weight in a tail. It's only ever a second opinion, so a moment that
 // depends on it, as an infinite one does, counts as unknown.
 fn tail_point<E>(ray: Ray, near: F64, density: fn(F64) -> F64 fails E) -> Point {
-  Point { at: ray.at(near), weight: 64.0 * near * height(ray, near, density) }
+  Point { at: ray.at(near), weight: near * height(ray, near, density) * 64.0 }
 }
 
 // The margin keeps rounding from giving 1 / x, whose order is 0, a huge but finite weight.

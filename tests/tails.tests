@@ -1,6 +1,6 @@
 import math { tau }
 import quadrature { Options, from_density }
-import ./checks { expect_exact, expect_near }
+import ./checks { expect_exact, expect_near, expect_well_formed }
 
 const infinity = F64.infinity()
 
@@ -23,6 +23,56 @@ test "gamma densities get their moments" {
 
 test "a lognormal density gets moments that lie far out in its tail" {
   expect_exact(from_density(x => bell(x.ln()) / x, 0.0, infinity, 8), 8, k => (k * k / 2.0).exp())
+}
+
+test "the degree is still true when a tail's moments outrun an F64" {
+  rule = from_density(x => bell(x.ln()) / x, 0.0, infinity, 40)
+  expect rule.outcome == :limited_by_density and rule.nodes.size >= 12
+  for k in 0..=rule.degree {
+    var ratio = 0.0
+    for i, x in rule.nodes {
+      ratio += (rule.weights[i].ln() + F64(k) * x.ln() - F64(k * k) / 2.0).exp()
+    }
+
+    expect ratio.is_near(1.0, 1e-9)
+  }
+}
+
+test "a range may start near the largest F64" {
+  rule = from_density(x => (-x / 1e301).exp(), 1e301, infinity, 1)
+  expect (rule.nodes[0] / 2e301).is_near(1.0, 1e-9)
+}
+
+test "weight on one side of an edge doesn't end the search on the other" {
+  for power in 10..60 {
+    scale = 0.3.powi(power)
+    rule = from_density(x => bell(x / scale - 3.0), -infinity, infinity, 1)
+    expect (rule.nodes[0] / scale).is_near(3.0, 1e-9)
+  }
+
+  (low, high) = each((-1e30, 1e-12), (-5.623090708034296e92, 4.0098383366235804e-216))
+  rule = from_density(x => (-x.abs()).exp(), low, high, 3, Options { ends: each(:neither, :both) })
+  expect rule.total_weight.is_near(1.0, 1e-9) and rule.mean(x => x).is_near(-1.0, 1e-9)
+}
+
+test "a range with no F64 inside it has no rule with fixed ends" {
+  options = Options { ends: :both }
+  expect from_density(_ => 1.0, 1e-9, 1e-9.nextafter(1.0), 3, options) fails :nothing_verified
+}
+
+test "any range is refused or gives a well-formed rule" (low: F64, high: F64, seam: F64) {
+  options = Options { ends: each(:neither, :both), breaks: [seam], max_splits: 2000 }
+  rule = from_density(x => (-x.abs()).exp(), low, high, 3, options) catch problem {
+    // In a range of a few F64s, all the weight can be rounded onto the fixed ends.
+    is_sliver = low < high and high.ordered_bits() - low.ordered_bits() <= 4
+    expect problem is :bad_range | :infinite_end | :bad_break(0) | :no_weight | :not_integrable
+      or (problem is :nothing_verified and is_sliver)
+    return
+  }
+
+  expect_well_formed(rule, low, high)
+  integral_to = [low, high].map(x => (-x.abs()).expm1().copysign(x))
+  expect rule.total_weight.is_near(integral_to[1] - integral_to[0], 1e-9)
 }
 
 test "a second peak is found across a gap where the density is 0" {
