@@ -1,0 +1,34 @@
+// Runs the package at the size that the spec speaks of, and checks it against exact sums.
+
+import math
+import quadrature { Ends, Options }
+import random
+
+fn main() {
+  var rng = random.new(7)
+  values = List.filled_by(1_000_000, _ => rng.normal().exp())
+  weights = values.map(_ => rng.float())
+  for ends in [Ends.neither, :both] {
+    rule = quadrature.from_weighted_sample(values, weights, 20, Options { ends })
+    if rule.outcome != :as_requested { panic("the rule is {rule.outcome}") }
+
+    var powers = List.filled(values.size, 1.0)
+    for k in 0..=rule.degree {
+      wanted = math.exact_dot(powers, weights)
+      if not (rule.integral(x => x.powi(k)) / wanted).is_near(1.0, 1e-9) {
+        panic("moment {k} is off")
+      }
+
+      for i, x in values { powers[i] *= x }
+    }
+  }
+
+  even = quadrature.from_density(_ => 1.0, 0.0, 1.0, 300)
+  if not even.mean(x => x.powi(599)).is_near(1.0 / 600.0, 1e-12) { panic("300 nodes are off") }
+
+  // A sum of 40 even inputs around 0 has the fourth moment 40 / 80 + 3 * 40 * 39 / 144.
+  grid = quadrature.sparse_grid(List.filled(40, even), 7)
+  if not grid.mean(point => (point.sum() - 20.0).powi(4)).is_near(33.0, 1e-7) {
+    panic("the grid is off")
+  }
+}
