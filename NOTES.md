@@ -4,6 +4,7 @@
 - **Should weights add up to 1, or to the input's total weight?** The spec speaks of averages, so they add up to 1. A rule also keeps the total, for those who want an integral.
 - **Where are the fixed endpoints?** Nodes have to stay within the data's range, so they're that range's own ends. A caller can't fix a node anywhere else.
 - **How close is "verified"?** The spec gives no tolerance. It's one part in 10^9, and the caller can choose another.
+- **What if even the smallest rule fails?** It's returned with degree 0 and labeled, as for a Cauchy density, which has no mean. If not even its weights are right, the call fails.
 
 ## Rules that must always hold
 1. My model is never run outside my data's range, or twice at one value: a rule's nodes strictly increase within that range.
@@ -13,3 +14,16 @@
 5. If I get fewer nodes than I asked for, the rule says why, and it's the largest that passed verification.
 6. An endpoint that I fix is a node, exactly.
 7. Input that makes no sense is refused, and never turned into a rule.
+
+## Other rules
+- A value whose weight is 0, or too small a share of the total for an F64, isn't part of the sample or of its range.
+- `total_weight` is infinite if a sample's weights add up to more than an F64 holds. The rule is unharmed.
+- A whole sample of n values reports degree 2n − 1, though it's exact for any, and a grid accepts it at any degree.
+- Verification forgives the rounding of nodes that lie far from 0, such as timestamps, up to a millionth of the data's range. Coarser data gets a limited rule, unless its offset is subtracted first.
+- A density may be infinite at its ends, at 0 and at its breaks. Anywhere else, a value that's negative or not finite fails the call, except for a NaN that follows a 0 on the way to infinity, which ends the range.
+- A density whose own integral is infinite, or doesn't settle within `max_splits`, is refused. So is a `count` above `max_splits`.
+- The search toward infinity ends 10^12 times farther out than the last weight that it saw.
+- Breaks may come in any order, and those outside the range are ignored.
+- A grid is refused if one of its rules doesn't reach its degree.
+- A grid is the full product of its rules when that takes no more points than the sparse one.
+- A grid of degree 0 or 1 is one point, at the inputs' means, even if they have fixed ends.
