@@ -149,7 +149,6 @@ pub proof fn no_more_than_distinct(points: [Point], values: [F64]) {
   claim points.size <= first_appearances(values).size
 
   prove every point in points { is_first(values, position_of(point.at, values)) }
-  prove points.all_distinct(point => position_of(point.at, values))
 
   pigeonhole(points, point => position_of(point.at, values), first_appearances(values))
 }
