@@ -23,6 +23,7 @@
 - A density may be infinite at its ends, at 0 and at its breaks. Anywhere else, a value that's negative or not finite fails the call, except for a NaN that follows a 0 on the way to infinity, which ends the range.
 - A density whose own integral is infinite, or doesn't settle within `max_splits`, is refused. So is a `count` above `max_splits`.
 - The search toward infinity ends 10^12 times farther out than the last weight that it saw.
+- A spike within about 1e-9 of an end, a break or 0 is only looked for if the density has no weight anywhere else, or another break is as close to it.
 - Breaks may come in any order, and those outside the range are ignored.
 - A grid is refused if one of its rules doesn't reach its degree.
 - A grid is the full product of its rules when that takes no more points than the sparse one.

@@ -21,7 +21,7 @@ fn main() {
 ```text
 5 nodes, degree 9, as_requested
 2.0000
-233 points: 1.5000
+222 points: 1.5000
 ```
 demo/main.stet is a longer example.
 
@@ -67,6 +67,8 @@ These hold for every one-dimensional rule that's returned:
 - It has no more nodes than you asked for, or than the sample has distinct values.
 - If it's labeled `:as_requested`, it has all of its nodes and their full degree. If it's labeled as limited, its degree is lower.
 - A sample with a value that isn't finite, or a weight that's negative, missing or not finite, never gets a rule.
+
+For `from_density`, the claims about its size, label and range are proved for the densities that this package's own programs pass. They don't depend on a density's values.
 
 The moments of any rule but a whole sample are checked on every call, at the degree that it reports. That check's arithmetic is only tested.
 
