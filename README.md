@@ -68,7 +68,7 @@ These hold for every one-dimensional rule that's returned:
 - If it's labeled `:as_requested`, it has all of its nodes and their full degree. If it's labeled as limited, its degree is lower.
 - A sample with a value that isn't finite, or a weight that's negative, missing or not finite, never gets a rule.
 
-For `from_density`, the claims about its size, label and range are proved for the densities that this package's own programs pass. They don't depend on a density's values.
+The claims of `from_density` are proved for any density: proved.stet passes it one that may return any number, change its answer or fail.
 
 The moments of any rule but a whole sample are checked on every call, at the degree that it reports. That check's arithmetic is only tested.
 
