@@ -1,7 +1,8 @@
 // A function that takes a closure is only proved for the closures that the package gives it. So
 // this gives `from_density` one about which nothing is known, to stand for any of a user's.
 
-import ./quadrature { Options, Rule }
+import ./core/density { first_spans }
+import ./quadrature { Options, Rule, is_density_request, is_request }
 
 pub type DensityFailure {}
 
@@ -11,5 +12,10 @@ pub port AnyDensity {
 }
 
 pub fn from_any_density(low: F64, high: F64, count: Int, options: Options) -> Rule {
+  spec makes_sense = is_request(count, options) and is_density_request(low, high, count, options)
+
+  // A request gets as far as its density if it makes sense, and only then.
+  claim if makes_sense { first_spans called } else { AnyDensity.at never called }
+
   quadrature.from_density(x => AnyDensity.at(x), low, high, count, options)
 }

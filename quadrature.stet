@@ -34,6 +34,14 @@ pub fn from_sample(values: [F64], count: Int, options: Options = Options {}) -> 
     result.answers(count, options.ends) and fits_sample(result, values)
   }
 
+  claim if is_request(count, options)
+      and values.size > 0
+      and (every x in values { x.is_finite() }) {
+    succeeds or fails Problem.nothing_verified
+  } else {
+    fails
+  }
+
   from_weighted_sample(values, List.filled(values.size, 1.0), count, options)
 }
 
@@ -49,7 +57,11 @@ pub fn from_weighted_sample(
     result.answers(count, options.ends) and fits_sample(result, values)
   }
 
-  claim if succeeds { is_sample(values, weights) }
+  claim if is_request(count, options) and is_sample(values, weights) {
+    succeeds or fails Problem.nothing_verified
+  } else {
+    fails
+  }
 
   check_request(count, options)
   sample = Sample.new(values, weights)
@@ -80,6 +92,9 @@ pub fn from_density<E>(
   }
 
   claim if succeeds { result.low == low and result.high == high }
+  claim if succeeds {
+    is_request(count, options) and is_density_request(low, high, count, options)
+  }
 
   check_request(count, options)
   if count > options.max_splits { fail Problem.too_many_nodes }
@@ -105,6 +120,19 @@ pub fn sparse_grid(rules: [Rule], degree: Int) -> Grid fails Problem {
   }
 
   grid.combine(rules, degree)
+}
+
+pub spec fn is_request(count: Int, options: Options) -> Bool {
+  count >= (if options.ends is :both { 2 } else { 1 }) and 0.0 < options.tolerance < 1.0
+}
+
+// What a density's request needs beyond that.
+pub spec fn is_density_request(low: F64, high: F64, count: Int, options: Options) -> Bool {
+  low < high
+    and (low.is_finite() or options.ends is :neither | :high)
+    and (high.is_finite() or options.ends is :neither | :low)
+    and (every x in options.breaks { not x.is_nan() })
+    and count <= options.max_splits
 }
 
 fn check_request(count: Int, options: Options) {

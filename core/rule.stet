@@ -70,6 +70,7 @@ pub data Request { count: Size, ends: Ends, low: F64, high: F64, tolerance: F64 
 
 pub fn rule_for_sample(sample: Sample, count: Int, ends: Ends, tolerance: F64) -> Rule {
   require count >= ends.fewest_nodes()
+  claim succeeds or (fails Problem.nothing_verified and sample.points.size > count)
   claim if succeeds {
     result.answers(count, ends) and result.nodes.size <= sample.points.size
   }
@@ -104,6 +105,7 @@ fn whole_sample(sample: Sample, ends: Ends, tolerance: F64) -> Rule {
 // Returns the largest rule that meets the target, with no more nodes than were requested.
 pub fn largest_rule(sample: Sample, target: Target, request: Request) -> Rule {
   require request.count >= request.ends.fewest_nodes()
+  claim succeeds or fails Problem.nothing_verified
   claim if succeeds {
     result.answers(request.count, request.ends) and result.outcome is not :whole_sample
   }

@@ -28,10 +28,11 @@ pub spec fn is_sample(values: [F64], weights: [F64]) -> Bool {
   values.size == weights.size
     and (every x in values { x.is_finite() })
     and (every w in weights { w.is_finite() and w >= 0.0 })
+    and (any w in weights { w > 0.0 })
 }
 
 pub fn Sample.new(values: [F64], weights: [F64]) -> Sample {
-  claim if succeeds { is_sample(values, weights) }
+  claim succeeds == is_sample(values, weights)
   claim if succeeds {
     every point in result.points {
       any x in values { x == point.at }
@@ -47,9 +48,9 @@ pub fn Sample.new(values: [F64], weights: [F64]) -> Sample {
 
 pub fn is_weight(number: F64) -> Bool { number.is_finite() and number >= 0.0 }
 
-// The points have to be finite, with no negative weight.
 pub fn Sample.of_points(take points: List<Point>) -> Sample {
-  require every point in points { not point.at.is_nan() }
+  require every point in points { not point.at.is_nan() and is_weight(point.weight) }
+  claim succeeds == any point in old points { point.weight > 0.0 }
   claim if succeeds { are_among(result.points, old points) }
 
   heaviest = points.max_by(point => point.weight)?.weight else 0.0

@@ -86,6 +86,7 @@ test "a noisy density is refused, unless the tolerance allows for its noise" {
 test "a density that makes no sense is refused" {
   expect from_density(_ => 1.0, 1.0, each(1.0, 0.0, F64.nan()), 2) fails :bad_range
   expect from_density(_ => 1.0, 0.0, 1.0, 2, Options { breaks: [F64.nan()] }) fails :bad_break(0)
+  expect from_density(_ => 1.0, 0.0, 1.0, 2, Options { tolerance: 1.0 }) fails :bad_tolerance
   expect from_density(_ => 1.0, 0.0, 1.0, 0) fails :too_few_nodes
   expect from_density(_ => 1.0, 0.0, 1.0, Int.max_value()) fails :too_many_nodes
   expect from_density(_ => 0.0, 0.0, 1.0, 2) fails :no_weight
@@ -100,4 +101,22 @@ fn unavailable(_x: F64) -> F64 { fail Unavailable {} }
 
 test "a density's failure reaches the caller" {
   expect from_density(unavailable, 0.0, 1.0, 2) fails Unavailable {}
+}
+
+test "one bad answer is enough to refuse a density, whenever it comes" {
+  (low, high) = each((1.0, 2.0), (1.0, F64.infinity()))
+  var calls = 0
+  _ = from_density(x => {
+    calls += 1
+    (-x).exp()
+  }, low, high, 2)
+
+  bad = each(-1e-300, F64.infinity())
+  for step in 0..=20 {
+    var left = 1 + (calls - 1) * step / 20
+    expect from_density(x => {
+      left -= 1
+      if left == 0 { bad } else { (-x).exp() }
+    }, low, high, 2) fails :bad_density(_)
+  }
 }
