@@ -8,7 +8,13 @@ import ./core/ends
 import ./core/grid
 import ./core/problem
 import ./core/rule { Request }
-import ./core/sample { Sample, first_appearances, is_sample, no_more_than_distinct }
+import ./core/sample {
+  Sample, first_appearances, has_value, is_sample, is_significant, is_support,
+  no_more_than_distinct,
+}
+import ./core/jacobi
+
+pub type Point = jacobi.Point
 
 pub type Ends = ends.Ends
 pub type Grid = grid.Grid
@@ -31,7 +37,18 @@ pub data Options {
 // Returns the Gaussian rule of `count` nodes for values that all count the same.
 pub fn from_sample(values: [F64], count: Int, options: Options = Options {}) -> Rule fails Problem {
   claim if succeeds {
-    result.answers(count, options.ends) and fits_sample(result, values)
+    result.answers(count, options.ends)
+      and fits_sample(result, values, List.filled(values.size, 1.0))
+  }
+
+  // No value is left out of the range, or of a whole sample.
+  claim if succeeds {
+    every x in values {
+      result.low <= x <= result.high
+        and if result.outcome is :whole_sample {
+          any node in result.nodes { node == x }
+        }
+    }
   }
 
   claim if is_request(count, options)
@@ -54,7 +71,7 @@ pub fn from_weighted_sample(
   options: Options = Options {},
 ) -> Rule fails Problem {
   claim if succeeds {
-    result.answers(count, options.ends) and fits_sample(result, values)
+    result.answers(count, options.ends) and fits_sample(result, values, weights)
   }
 
   claim if is_request(count, options) and is_sample(values, weights) {
@@ -63,18 +80,30 @@ pub fn from_weighted_sample(
     fails
   }
 
+  // A sample with few enough values always gets its rule.
+  claim if is_request(count, options)
+      and is_sample(values, weights)
+      and first_appearances(values).size <= count {
+    succeeds and result.outcome is :whole_sample
+  }
+
   check_request(count, options)
   sample = Sample.new(values, weights)
   proof no_more_than_distinct(sample.points, values)
   rule.rule_for_sample(sample, count, options.ends, options.tolerance)
 }
 
-// True if the rule's range runs between two of the values, and it has no more nodes than there are
-// distinct values.
-spec fn fits_sample(built: Rule, values: [F64]) -> Bool {
-  (any x in values { x == built.low })
-    and (any x in values { x == built.high })
+// True if the rule's range is that of the values that have weight, it has no more nodes than there
+// are distinct values, and a whole sample's nodes are those values.
+spec fn fits_sample(built: Rule, values: [F64], weights: [F64]) -> Bool {
+  values.size == weights.size
+    and has_value(values, weights, built.low)
+    and has_value(values, weights, built.high)
+    and (every k, x in values {
+      if is_significant(weights[k], weights) { built.low <= x <= built.high }
+    })
     and built.nodes.size <= first_appearances(values).size
+    and if built.outcome is :whole_sample { is_support(built.nodes, values, weights) }
 }
 
 // Returns the Gaussian rule of `count` nodes for a density from `low` to `high`, which may be

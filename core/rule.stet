@@ -50,6 +50,10 @@ pub spec fn Rule.answers(self, count: Int, ends: Ends) -> Bool {
   }
 }
 
+pub spec fn Rule.points(self) -> [Point] {
+  range_list(0, @nodes.size).map(k => Point { at: @nodes[k], weight: @weights[k] })
+}
+
 // Returns whether the rule is right for every polynomial of this degree.
 pub fn Rule.reaches(self, degree: Int) -> Bool { degree <= @degree or @outcome is :whole_sample }
 
@@ -78,6 +82,10 @@ pub fn rule_for_sample(sample: Sample, count: Int, ends: Ends, tolerance: F64) -
   claim if succeeds { result.low == sample.low() and result.high == sample.high() }
   claim if succeeds {
     (result.outcome is :whole_sample) == (sample.points.size <= count)
+  }
+
+  claim if succeeds and result.outcome is :whole_sample {
+    identical(result.points(), sample.points)
   }
 
   if sample.points.size <= count { return whole_sample(sample, ends, tolerance) }

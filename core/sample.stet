@@ -9,7 +9,9 @@ import ./problem { Problem }
 pub type Sample { pub readonly points: List<Point>, pub readonly total_weight: F64 }
   where points.size > 0
   claim is_ascending(@points)
-  claim every point in @points { not point.at.is_nan() and point.weight > 0.0 }
+  claim every point in @points {
+    not point.at.is_nan() and 0.0 < point.weight < F64.infinity()
+  }
 
 pub spec fn is_ascending(points: [Point]) -> Bool {
   every j in 0..points.size {
@@ -17,11 +19,37 @@ pub spec fn is_ascending(points: [Point]) -> Bool {
   }
 }
 
-// True if each of the points is at one of the others' places.
+// True if each of the points that has weight is at a place where the others have some.
 spec fn are_among(points: [Point], others: [Point]) -> Bool {
   every point in points {
-    any other in others { other.at == point.at }
+    if point.weight > 0.0 {
+      any other in others { other.at == point.at and other.weight > 0.0 }
+    }
   }
+}
+
+// A weight that's at least this share of the heaviest can't underflow, in a sample of any size.
+const safe_share = 1e-290
+
+pub spec fn is_significant(weight: F64, weights: [F64]) -> Bool {
+  weight > 0.0 and every other in weights { other < weight or weight / other >= safe_share }
+}
+
+// True if the sample has this value, with some weight.
+pub spec fn has_value(values: [F64], weights: [F64], x: F64) -> Bool {
+  any k in 0..min(values.size, weights.size) { values[k] == x and weights[k] > 0.0 }
+}
+
+// True if the places are the values that have weight. Only one whose share of it may underflow can
+// be left out.
+pub spec fn is_support(places: [F64], values: [F64], weights: [F64]) -> Bool {
+  values.size == weights.size
+    and (every x in places { has_value(values, weights, x) })
+    and every k, value in values {
+      if is_significant(weights[k], weights) {
+        any x in places { x == value }
+      }
+    }
 }
 
 pub spec fn is_sample(values: [F64], weights: [F64]) -> Bool {
@@ -33,11 +61,7 @@ pub spec fn is_sample(values: [F64], weights: [F64]) -> Bool {
 
 pub fn Sample.new(values: [F64], weights: [F64]) -> Sample {
   claim succeeds == is_sample(values, weights)
-  claim if succeeds {
-    every point in result.points {
-      any x in values { x == point.at }
-    }
-  }
+  claim if succeeds { is_support(result.places(), values, weights) }
 
   if values.size != weights.size { fail Problem.sizes_differ }
   if values.find_where(x => not x.is_finite()) is some(at) { fail Problem.bad_value(at) }
@@ -52,19 +76,94 @@ pub fn Sample.of_points(take points: List<Point>) -> Sample {
   require every point in points { not point.at.is_nan() and is_weight(point.weight) }
   claim succeeds == any point in old points { point.weight > 0.0 }
   claim if succeeds { are_among(result.points, old points) }
+  claim if succeeds {
+    every given in old points {
+      if is_significant(given.weight, (old points).map(point => point.weight)) {
+        any point in result.points { point.at == given.at }
+      }
+    }
+  }
 
   heaviest = points.max_by(point => point.weight)?.weight else 0.0
   if heaviest == 0.0 { fail Problem.no_weight }
 
   // Weights are divided by the heaviest before they're added, so that no sum can overflow.
-  for edit point in points { point.weight /= heaviest }
+  divide_weights(edit points, heaviest)
+  prove are_among(points, old points)
+  prove every point in points { 0.0 <= point.weight <= 1.0 }
+  prove any point in points { point.weight == 1.0 }
+  spec weights = (old points).map(point => point.weight)
+  prove any weight in weights { weight == heaviest }
+  prove every k, given in old points {
+    if is_significant(given.weight, weights) {
+      points[k].at == given.at and points[k].weight >= safe_share
+    }
+  }
+
+  sample = shares_of(points)
+  Sample { ..sample, total_weight: sample.total_weight * heaviest }
+}
+
+// Returns the sample of points whose heaviest weight is 1.
+fn shares_of(take points: List<Point>) -> Sample {
+  proved require every point in points { not point.at.is_nan() and 0.0 <= point.weight <= 1.0 }
+  proved require any point in points { point.weight == 1.0 }
+  claim are_among(result.points, old points)
+  claim every given in old points {
+    if given.weight >= safe_share {
+      any point in result.points { point.at == given.at }
+    }
+  }
+
   points.sort_by(point => point.at)
+  total = weight_of(points)
+  prove any point in points { point.weight == 1.0 }
+  prove F64(4 * points.size - 3) <= 1e30
+  prove 1.0 <= total
+  prove total <= 1e30
+  prove are_among(points, old points)
 
   var merged = merge_repeats(points)
-  total = math.sum_of(merged, point => point.weight)
-  for edit point in merged { point.weight /= total }
+  spec sums = merged
+  prove every given in old points {
+    any point in sums { point.at == given.at and point.weight >= given.weight }
+  }
+
+  divide_weights(edit merged, total)
+  prove every k, sum in sums {
+    if sum.weight >= safe_share { merged[k].at == sum.at and merged[k].weight > 0.0 }
+  } by {
+    share_is_positive(sum.weight, total)
+  }
+
+  prove are_among(merged, sums)
+  prove every point in merged { point.weight < F64.infinity() }
   merged.retain(point => point.weight > 0.0)
-  Sample { points: merged, total_weight: total * heaviest }
+  prove are_among(merged, sums)
+  prove every sum in sums {
+    if sum.weight >= safe_share {
+      any point in merged { point.at == sum.at }
+    }
+  }
+
+  Sample { points: merged, total_weight: total }
+}
+
+proof fn share_is_positive(weight: F64, total: F64) {
+  require weight >= safe_share, 0.0 < total <= 1e30
+  claim weight / total > 0.0
+
+  prove weight / total >= safe_share / total
+  prove safe_share / total >= safe_share / 1e30
+}
+
+fn divide_weights(edit points: [Point], divisor: F64) {
+  claim every k in 0..points.size {
+    identical(points[k].at, (old points)[k].at)
+      and identical(points[k].weight, (old points)[k].weight / divisor)
+  }
+
+  for edit point in points { point.weight /= divisor }
 }
 
 fn merge_repeats(sorted: [Point]) -> List<Point> {
@@ -72,18 +171,54 @@ fn merge_repeats(sorted: [Point]) -> List<Point> {
     every i in 0..=j { sorted[i].at <= sorted[j].at }
   }
 
+  proved require every point in sorted { 0.0 <= point.weight <= 1.0 }
   claim is_ascending(result) and are_among(result, sorted)
+  claim every point in result { 0.0 <= point.weight <= 1e30 }
+  claim every given in sorted {
+    any point in result { point.at == given.at and point.weight >= given.weight }
+  }
 
   var merged = List<Point>(), start = 0
-  for end in 1..=sorted.size {
+  for end in 1..sorted.size + 1 {
+    invariant 0 <= start < end and (end <= sorted.size or start == sorted.size)
+    invariant every k in start..end - 1 { sorted[k].at == sorted[start].at }
+    invariant if end <= sorted.size { sorted[end - 1].at == sorted[start].at }
+    invariant are_among(merged, sorted)
+    invariant every k in 0..start {
+      any point in merged {
+        point.at == sorted[k].at and point.weight >= sorted[k].weight
+      }
+    }
+
     if end < sorted.size and sorted[end].at == sorted[start].at { continue }
-    weight = math.sum_of(sorted[start..end], point => point.weight)
+    weight = weight_of(sorted[start..end])
     merged.push(Point { at: sorted[start].at, weight })
     start = end
   }
 
   merged
 }
+
+// Adds in pairs, so that rounding doesn't build up. Nothing can be proved about `math.sum_of`.
+fn weight_of(points: [Point]) -> F64 {
+  proved require points.size > 0 and every point in points { 0.0 <= point.weight <= 1.0 }
+  claim terminates
+  claim every point in points { point.weight <= result }
+  claim if result > 0.0 {
+    any point in points { point.weight > 0.0 }
+  }
+
+  // This leaves room for each addition to round up.
+  claim 0.0 <= result <= F64(4 * points.size - 3)
+
+  if points.size == 1 { return points[0].weight }
+  half = points.size / 2
+
+  // allow(deep-input): each call halves the points.
+  weight_of(points[..half]) + weight_of(points[half..])
+}
+
+pub spec fn Sample.places(self) -> [F64] { @points.map(point => point.at) }
 
 pub fn Sample.low(self) -> F64 { @points[0].at }
 pub fn Sample.high(self) -> F64 { @points[@points.size - 1].at }

@@ -11,6 +11,13 @@ test "weights may be as large or as small as an F64" {
   expect sample.points.map(point => point.weight) == [0.5, 0.5]
 }
 
+test "rounding doesn't build up over many repeats" {
+  weights = [1.0] + List.filled(100_000, 0.1)
+  sample = Sample.new([0.0] + List.filled(100_000, 1.0), weights)
+  expect sample.total_weight.is_near(10_001.0, 1e-11)
+  expect sample.points[1].weight.is_near(10_000.0 / 10_001.0, 1e-15)
+}
+
 test "a sample that makes no sense is refused" {
   expect Sample.new([], []) fails :no_weight
   expect Sample.new([1.0], [0.0]) fails :no_weight

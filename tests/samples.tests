@@ -34,6 +34,36 @@ test "a sample with few distinct values is its own rule" {
   expect from_sample([4.0, 4.0], 3).nodes == [4.0]
 }
 
+// With so few values and weights, repeats and zeros are common.
+type Digit = Int where 0 <= it <= 5
+
+test "a whole sample gives each value its share of the weight" (pairs: List<(Digit, Digit)>) {
+  (values, weights) = (pairs.map(pair => F64(pair.0)), pairs.map(pair => F64(pair.1)))
+  if weights.sum() == 0.0 {
+    expect from_weighted_sample(values, weights, 6) fails :no_weight
+    return
+  }
+
+  var nodes = List<F64>(), shares = List<F64>()
+  for value in 0..=5 {
+    weight = pairs.sum(((x, w)) => if x == value { F64(w) } else { 0.0 })
+    if weight == 0.0 { continue }
+    nodes.push(F64(value))
+    shares.push(weight / weights.sum())
+  }
+
+  rule = from_weighted_sample(values, weights, nodes.size)
+  expect rule.outcome == :whole_sample and rule.nodes == nodes
+  expect rule.total_weight.is_near(weights.sum(), 1e-12)
+  expect_near(rule.weights, shares, 1e-15)
+}
+
+test "a value is only left out if its share of the weight underflows" {
+  expect from_weighted_sample([1.0, 2.0], [1.0, 5e-324], 2).nodes == [1.0, 2.0]
+  rule = from_weighted_sample([1.0, 2.0], [1e300, 1e-300], 2)
+  expect rule.nodes == [1.0] and rule.high == 1.0
+}
+
 test "any finite numbers give a well-formed rule" (pairs: List<(F64, F64)>, extra: u8) {
   finite = pairs.filter(((x, w)) => x.is_finite() and w.is_finite())
   (values, weights) = (finite.map(pair => pair.0), finite.map(pair => pair.1.abs()))
