@@ -102,6 +102,7 @@ spec fn fits_sample(built: Rule, values: [F64], weights: [F64]) -> Bool {
     and (every k, x in values {
       if is_significant(weights[k], weights) { built.low <= x <= built.high }
     })
+    and built.outcome is not :limited_by_density
     and built.nodes.size <= first_appearances(values).size
     and if built.outcome is :whole_sample { is_support(built.nodes, values, weights) }
 }

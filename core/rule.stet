@@ -39,13 +39,28 @@ pub type Rule {
   claim every weight in @weights { weight > 0.0 }
   claim if @ends.fixes_low { @nodes[0] == @low }
   claim if @ends.fixes_high { @nodes[@nodes.size - 1] == @high }
+  claim match @outcome {
+    :whole_sample => @degree == gaussian_degree(@nodes.size, :neither)
+    :as_requested => @degree == gaussian_degree(@nodes.size, @ends)
+    :limited_by_rounding | :limited_by_density => @degree == gaussian_degree(@nodes.size, @ends)
+      or (@degree == 0 and @nodes.size == if @ends is :both { 2 } else { 1 })
+  }
+
+spec fn gaussian_degree(size: Int, ends: Ends) -> Int {
+  match ends {
+    :neither => 2 * size - 1
+    :low | :high => 2 * size - 2
+    :both => 2 * size - 3
+  }
+}
 
 // True if the rule has the ends that were asked for and no more nodes, and its label is truthful.
 pub spec fn Rule.answers(self, count: Int, ends: Ends) -> Bool {
-  full_degree = 2 * count - 1 - Int(ends.fixes_low) - Int(ends.fixes_high)
+  full_degree = gaussian_degree(count, ends)
   @ends == ends and @nodes.size <= count and match @outcome {
     :as_requested => @nodes.size == count and @degree == full_degree
-    :whole_sample => true
+    // That these are all of the sample's values is claimed where those are known, by `fits_sample`.
+    :whole_sample => @nodes[0] == @low and @nodes[@nodes.size - 1] == @high
     :limited_by_rounding | :limited_by_density => @degree < full_degree
   }
 }
@@ -79,6 +94,7 @@ pub fn rule_for_sample(sample: Sample, count: Int, ends: Ends, tolerance: F64) -
     result.answers(count, ends) and result.nodes.size <= sample.points.size
   }
 
+  claim if succeeds { result.outcome is not :limited_by_density }
   claim if succeeds { result.low == sample.low() and result.high == sample.high() }
   claim if succeeds {
     (result.outcome is :whole_sample) == (sample.points.size <= count)
@@ -116,6 +132,15 @@ pub fn largest_rule(sample: Sample, target: Target, request: Request) -> Rule {
   claim succeeds or fails Problem.nothing_verified
   claim if succeeds {
     result.answers(request.count, request.ends) and result.outcome is not :whole_sample
+  }
+
+  // The density is only blamed if the target has too few moments for any better rule, and rounding
+  // only if it has enough for one.
+  claim if succeeds and result.outcome is not :as_requested {
+    (result.outcome is :limited_by_rounding)
+      == any size in request.ends.fewest_nodes()..request.count + 1 {
+        result.degree < gaussian_degree(size, request.ends) <= target.degree()
+      }
   }
 
   claim if succeeds { result.low == request.low and result.high == request.high }
@@ -158,11 +183,30 @@ fn attempts_up_to(max_degree: Size, count: Size, ends: Ends) -> List<(Size, Size
   require count >= ends.fewest_nodes()
   claim result.size > 0
   claim every (size, degree) in result {
-    ends.fewest_nodes() <= size <= count and degree <= ends.degree(size)
+    ends.fewest_nodes() <= size <= count
+      and (degree == gaussian_degree(size, ends) or (degree == 0 and size == ends.fewest_nodes()))
+  }
+
+  claim every (_, degree) in result { degree <= max_degree }
+  claim every j in 0..result.size {
+    every i in 0..j { result[i].1 >= result[j].1 }
+  }
+
+  claim every size in ends.fewest_nodes()..count + 1 {
+    if gaussian_degree(size, ends) <= max_degree {
+      any attempt in result {
+        attempt.0 == size and attempt.1 == gaussian_degree(size, ends)
+      }
+    }
   }
 
   var attempts = List<(Size, Size)>()
   for size in reverse ends.fewest_nodes()..count + 1 {
+    invariant every (_, degree) in attempts { degree >= gaussian_degree(size, ends) }
+    invariant every j in 0..attempts.size {
+      every i in 0..j { attempts[i].1 >= attempts[j].1 }
+    }
+
     if ends.degree(size) <= max_degree { attempts.push((size, ends.degree(size))) }
   }
 
