@@ -1,7 +1,7 @@
 // A function that takes a closure is only proved for the closures that the package gives it. So
 // this gives `from_density` one about which nothing is known, to stand for any of a user's.
 
-import ./core/density { first_spans }
+import ./core/density { first_spans, settle }
 import ./quadrature { Options, Rule, is_density_request, is_request }
 
 pub type DensityFailure {}
@@ -16,6 +16,15 @@ pub fn from_any_density(low: F64, high: F64, count: Int, options: Options) -> Ru
 
   // A request gets as far as its density if it makes sense, and only then.
   claim if makes_sense { first_spans called } else { AnyDensity.at never called }
+
+  // The very nodes and weights that are returned pass verification, against the moments that were
+  // integrated. They get half of the caller's tolerance, and the integration gets the rest.
+  claim if succeeds {
+    last settle returned (sample, target)
+      and target.tolerance == options.tolerance / 2.0
+      and target.is_met(result.points(), result.degree)
+      and sample.is_interlaced_by(result.points())
+  }
 
   quadrature.from_density(x => AnyDensity.at(x), low, high, count, options)
 }

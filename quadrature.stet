@@ -6,8 +6,9 @@ pub module
 import ./core/density { first_spans, settle }
 import ./core/ends
 import ./core/grid
+import ./core/moments { Target }
 import ./core/problem
-import ./core/rule { Request }
+import ./core/rule { Request, frame_of }
 import ./core/sample {
   Sample, first_appearances, has_value, is_sample, is_significant, is_support,
   no_more_than_distinct,
@@ -59,6 +60,11 @@ pub fn from_sample(values: [F64], count: Int, options: Options = Options {}) -> 
     fails
   }
 
+  // The other claims of `from_weighted_sample` hold here too.
+  claim if succeeds {
+    identical(result, from_weighted_sample(values, List.filled(values.size, 1.0), count, options))
+  }
+
   from_weighted_sample(values, List.filled(values.size, 1.0), count, options)
 }
 
@@ -78,6 +84,20 @@ pub fn from_weighted_sample(
     succeeds or fails Problem.nothing_verified
   } else {
     fails
+  }
+
+  // The very nodes and weights that are returned pass verification, against the caller's sample and
+  // at the caller's tolerance.
+  claim if succeeds {
+    sample = Sample.new(values, weights)
+    result.tolerance == options.tolerance
+      and if result.outcome is :whole_sample {
+        identical(result.points(), sample.points)
+      } else {
+        target =
+          Target.new(sample.points, frame_of(sample), options.ends.degree(count), options.tolerance)
+        target.is_met(result.points(), result.degree) and sample.is_interlaced_by(result.points())
+      }
   }
 
   // A sample with few enough values always gets its rule.
@@ -122,6 +142,7 @@ pub fn from_density<E>(
   }
 
   claim if succeeds { result.low == low and result.high == high }
+  claim if succeeds { result.tolerance == options.tolerance }
   claim if succeeds {
     is_request(count, options) and is_density_request(low, high, count, options)
   }

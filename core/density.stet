@@ -50,6 +50,8 @@ pub fn settle<E>(
   request: Request,
   max_splits: Int,
 ) -> (Sample, Target) {
+  claim if succeeds { identical(result.1.tolerance, request.tolerance / 2.0) }
+
   var pieces = sample_all(spans, density), splits_left = max_splits
   loop {
     survey = Survey.of(pieces, request)

@@ -17,6 +17,8 @@ const batch_size = 512
 
 // Returns the points' moments of each degree from 0 to `degree`.
 pub fn moments_of(points: [Point], frame: Frame, degree: Size) -> List<Moment> {
+  claim result.size == degree + 1
+
   var moments = List.filled(degree + 1, Moment {})
   for batch in points.chunks(batch_size) { add_batch(edit moments, batch, frame) }
   moments
@@ -44,10 +46,13 @@ simd fn add_batch(edit moments: [Moment], points: [Point], frame: Frame) {
 }
 
 // The moments that a rule has to match.
-pub type Target { pub readonly frame: Frame, moments: List<Moment>, tolerance: F64 }
+pub type Target { pub readonly frame: Frame, moments: List<Moment>, pub readonly tolerance: F64 }
   where moments.size > 0
 
 pub fn Target.new(points: [Point], frame: Frame, degree: Size, tolerance: F64) -> Target {
+  claim identical(result.moments, moments_of(points, result.frame, degree))
+  claim identical(result.tolerance, tolerance)
+
   Target { frame, moments: moments_of(points, frame, degree), tolerance }
 }
 
@@ -65,6 +70,7 @@ const coarsest_grain = 1e-6
 // allowed. It's infinite if they can't be compared, and never NaN.
 pub fn Target.misfit(self, degree: Size, a: Moment, b: Moment) -> F64 {
   require degree < @moments.size
+  claim not result.is_nan()
 
   // A moment that has underflowed would match anything that's small.
   magnitude = @moments[degree].magnitude
@@ -79,6 +85,14 @@ pub fn Target.misfit(self, degree: Size, a: Moment, b: Moment) -> F64 {
 
 // Returns whether the points reproduce every moment from degree 0 to `degree`.
 pub fn Target.is_met(self, points: [Point], degree: Size) -> Bool {
+  claim if degree < @moments.size {
+    result == every k in 0..=degree {
+      @misfit(k, moments_of(points, @frame, degree)[k], @moments[k]) <= 1.0
+    }
+  } else {
+    not result
+  }
+
   if degree >= @moments.size { return false }
   for k, moment in moments_of(points, @frame, degree) {
     if @misfit(k, moment, @moments[k]) > 1.0 { return false }

@@ -104,12 +104,20 @@ pub fn rule_for_sample(sample: Sample, count: Int, ends: Ends, tolerance: F64) -
     identical(result.points(), sample.points)
   }
 
+  claim if succeeds and result.outcome is not :whole_sample {
+    target = Target.new(sample.points, frame_of(sample), ends.degree(count), tolerance)
+    target.is_met(result.points(), result.degree) and sample.is_interlaced_by(result.points())
+  }
+
   if sample.points.size <= count { return whole_sample(sample, ends, tolerance) }
 
-  (low, high) = (sample.low(), sample.high())
-  frame = Frame.new(low, median(sample.points), high)
-  target = Target.new(sample.points, frame, ends.degree(count), tolerance)
-  largest_rule(sample, target, Request { count, ends, low, high, tolerance })
+  target = Target.new(sample.points, frame_of(sample), ends.degree(count), tolerance)
+  request = Request { count, ends, low: sample.low(), high: sample.high(), tolerance }
+  largest_rule(sample, target, request)
+}
+
+pub fn frame_of(sample: Sample) -> Frame {
+  Frame.new(sample.low(), median(sample.points), sample.high())
 }
 
 fn whole_sample(sample: Sample, ends: Ends, tolerance: F64) -> Rule {
@@ -144,7 +152,9 @@ pub fn largest_rule(sample: Sample, target: Target, request: Request) -> Rule {
   }
 
   claim if succeeds { result.low == request.low and result.high == request.high }
-  claim if succeeds { last Target.is_met(degree: result.degree) returned true }
+  claim if succeeds { identical(result.tolerance, request.tolerance) }
+  claim if succeeds { target.is_met(result.points(), result.degree) }
+  claim if succeeds { sample.is_interlaced_by(result.points()) }
 
   Request { count, ends, low, high, tolerance } = request
   attempts = attempts_up_to(target.degree(), count, ends)
