@@ -2,6 +2,7 @@
 // this gives `from_density` one about which nothing is known, to stand for any of a user's.
 
 import ./core/density { first_spans, settle }
+import ./core/rule { Request, is_largest_verified }
 import ./quadrature { Options, Rule, is_density_request, is_request }
 
 pub type DensityFailure {}
@@ -18,12 +19,13 @@ pub fn from_any_density(low: F64, high: F64, count: Int, options: Options) -> Ru
   claim if makes_sense { first_spans called } else { AnyDensity.at never called }
 
   // The very nodes and weights that are returned pass verification, against the moments that were
-  // integrated. They get half of the caller's tolerance, and the integration gets the rest.
+  // integrated, and no larger rule would have. The other half of the tolerance is the
+  // integration's.
   claim if succeeds {
+    request = Request { count, ends: options.ends, low, high, tolerance: options.tolerance }
     last settle returned (sample, target)
       and target.tolerance == options.tolerance / 2.0
-      and target.is_met(result.points(), result.degree)
-      and sample.is_interlaced_by(result.points())
+      and is_largest_verified(result, sample, target, request)
   }
 
   quadrature.from_density(x => AnyDensity.at(x), low, high, count, options)

@@ -8,14 +8,11 @@ import ./core/ends
 import ./core/grid
 import ./core/moments { Target }
 import ./core/problem
-import ./core/rule { Request, frame_of }
+import ./core/rule { Request, frame_of, is_largest_verified, points_of }
 import ./core/sample {
   Sample, first_appearances, has_value, is_sample, is_significant, is_support,
   no_more_than_distinct,
 }
-import ./core/jacobi
-
-pub type Point = jacobi.Point
 
 pub type Ends = ends.Ends
 pub type Grid = grid.Grid
@@ -87,16 +84,16 @@ pub fn from_weighted_sample(
   }
 
   // The very nodes and weights that are returned pass verification, against the caller's sample and
-  // at the caller's tolerance.
+  // at the caller's tolerance, and no larger rule would have.
   claim if succeeds {
-    sample = Sample.new(values, weights)
-    result.tolerance == options.tolerance
+    (sample, ends, tolerance) = (Sample.new(values, weights), options.ends, options.tolerance)
+    result.tolerance == tolerance
       and if result.outcome is :whole_sample {
-        identical(result.points(), sample.points)
+        identical(points_of(result), sample.points)
       } else {
-        target =
-          Target.new(sample.points, frame_of(sample), options.ends.degree(count), options.tolerance)
-        target.is_met(result.points(), result.degree) and sample.is_interlaced_by(result.points())
+        target = Target.new(sample.points, frame_of(sample), ends.degree(count), tolerance)
+        request = Request { count, ends, low: sample.low(), high: sample.high(), tolerance }
+        is_largest_verified(result, sample, target, request)
       }
   }
 
@@ -173,12 +170,12 @@ pub fn sparse_grid(rules: [Rule], degree: Int) -> Grid fails Problem {
   grid.combine(rules, degree)
 }
 
-pub spec fn is_request(count: Int, options: Options) -> Bool {
+internal spec fn is_request(count: Int, options: Options) -> Bool {
   count >= (if options.ends is :both { 2 } else { 1 }) and 0.0 < options.tolerance < 1.0
 }
 
 // What a density's request needs beyond that.
-pub spec fn is_density_request(low: F64, high: F64, count: Int, options: Options) -> Bool {
+internal spec fn is_density_request(low: F64, high: F64, count: Int, options: Options) -> Bool {
   low < high
     and (low.is_finite() or options.ends is :neither | :high)
     and (high.is_finite() or options.ends is :neither | :low)

@@ -65,8 +65,8 @@ pub spec fn Rule.answers(self, count: Int, ends: Ends) -> Bool {
   }
 }
 
-pub spec fn Rule.points(self) -> [Point] {
-  range_list(0, @nodes.size).map(k => Point { at: @nodes[k], weight: @weights[k] })
+pub spec fn points_of(rule: Rule) -> [Point] {
+  range_list(0, rule.nodes.size).map(k => Point { at: rule.nodes[k], weight: rule.weights[k] })
 }
 
 // Returns whether the rule is right for every polynomial of this degree.
@@ -101,12 +101,13 @@ pub fn rule_for_sample(sample: Sample, count: Int, ends: Ends, tolerance: F64) -
   }
 
   claim if succeeds and result.outcome is :whole_sample {
-    identical(result.points(), sample.points)
+    identical(points_of(result), sample.points)
   }
 
   claim if succeeds and result.outcome is not :whole_sample {
     target = Target.new(sample.points, frame_of(sample), ends.degree(count), tolerance)
-    target.is_met(result.points(), result.degree) and sample.is_interlaced_by(result.points())
+    request = Request { count, ends, low: sample.low(), high: sample.high(), tolerance }
+    is_largest_verified(result, sample, target, request)
   }
 
   if sample.points.size <= count { return whole_sample(sample, ends, tolerance) }
@@ -153,14 +154,22 @@ pub fn largest_rule(sample: Sample, target: Target, request: Request) -> Rule {
 
   claim if succeeds { result.low == request.low and result.high == request.high }
   claim if succeeds { identical(result.tolerance, request.tolerance) }
-  claim if succeeds { target.is_met(result.points(), result.degree) }
-  claim if succeeds { sample.is_interlaced_by(result.points()) }
+  claim if succeeds {
+    is_largest_verified(result, sample, target, request)
+  } else {
+    every size in 0..request.count + 1 { not would_pass(size, sample, target, request) }
+  }
 
   Request { count, ends, low, high, tolerance } = request
   attempts = attempts_up_to(target.degree(), count, ends)
   (best_size, best_degree) = attempts[0]
   polynomials = Polynomials.new(sample, target.frame, Request { ..request, count: best_size })
-  for (size, degree) in attempts {
+  for tried, (size, degree) in attempts {
+    invariant every k in 0..tried {
+      (larger, needed) = attempts[k]
+      if needed == gaussian_degree(larger, ends) { not would_pass(larger, sample, target, request) }
+    }
+
     points = polynomials.candidate(size) else continue
     if not is_well_formed(points, size, request) or not target.is_met(points, degree) { continue }
     if not sample.is_interlaced_by(points) { continue }
@@ -185,6 +194,40 @@ pub fn largest_rule(sample: Sample, target: Target, request: Request) -> Rule {
   }
 
   fail Problem.nothing_verified
+}
+
+// True if the rule's own nodes and weights pass verification, and no better rule would have.
+pub spec fn is_largest_verified(
+  rule: Rule,
+  sample: Sample,
+  target: Target,
+  request: Request,
+) -> Bool {
+  opaque
+
+  target.is_met(points_of(rule), rule.degree)
+    and sample.is_interlaced_by(points_of(rule))
+    and every size in 0..request.count + 1 {
+      if would_pass(size, sample, target, request) {
+        size <= rule.nodes.size and gaussian_degree(size, request.ends) <= rule.degree
+      }
+    }
+}
+
+// True if the rule of this size can be built, and passes verification at its full degree.
+pub spec fn would_pass(size: Int, sample: Sample, target: Target, request: Request) -> Bool {
+  degree = gaussian_degree(size, request.ends)
+  if not (request.ends.fewest_nodes() <= size <= request.count) or degree > target.degree() {
+    return false
+  }
+
+  attempts = attempts_up_to(target.degree(), request.count, request.ends)
+  (best_size, _) = attempts.first() else return false
+  polynomials = Polynomials.new(sample, target.frame, Request { ..request, count: best_size })
+  polynomials.candidate(size) is some(points)
+    and is_well_formed(points, size, request)
+    and target.is_met(points, degree)
+    and sample.is_interlaced_by(points)
 }
 
 // Lists each size with the degree that it has to reach, best first. The last resort is only right
