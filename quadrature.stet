@@ -161,6 +161,11 @@ pub fn from_density<E>(
 // polynomial whose total degree is at most `degree`. Each rule has to reach that degree, or be its
 // whole sample.
 pub fn sparse_grid(rules: [Rule], degree: Int) -> Grid fails Problem {
+  claim succeeds
+    == (rules.size > 0
+      and degree >= 0
+      and every input in rules { input.degree >= degree or input.outcome is :whole_sample })
+
   if rules.is_empty() { fail Problem.no_inputs }
   if degree < 0 { fail Problem.bad_degree }
   if rules.find_where(input => not input.reaches(degree)) is some(at) {

@@ -24,6 +24,8 @@ pub fn Grid.mean<E>(self, model: fn([F64]) -> F64 fails E) -> F64 fails E {
 
 // Each rule has to reach the degree.
 pub fn combine(rules: [Rule], degree: Int) -> Grid {
+  claim succeeds
+
   ladders = rules.map(rule => ladder(rule, degree))
   sums = smolyak_sum(ladders, degree / 2) else full_product(ladders)
 
@@ -43,23 +45,33 @@ type Ladder = List<List<Point>>
 
 // The smaller rules are built and verified with the given one as their sample.
 fn ladder(rule: Rule, degree: Int) -> Ladder {
+  claim succeeds
+
   sample = Sample.new(rule.nodes, rule.weights)
   var rungs = List<List<Point>>()
   for level in 0..=degree / 2 {
     // Every input that isn't being varied sits at level 0, so that has to be a single node.
     ends = if level == 0 { Ends.neither } else { rule.ends }
     count = (min(2 * level + 1, degree) + ends.count()) / 2 + 1
-    rung = rule_for_sample(sample, count, ends, rule.tolerance)
-    if rung.outcome is not :as_requested {
+    rung = smaller_rule(sample, count, ends, rule.tolerance) else {
       rungs.push(sample.points)
       break
     }
 
-    rungs.push(List.filled_by(count, k => Point { at: rung.nodes[k], weight: rung.weights[k] }))
+    rungs.push(rung)
   }
 
   share_center(edit rungs, rule)
   rungs
+}
+
+// Returns none if the sample has no more points than that, or rounding breaks the rule.
+fn smaller_rule(sample: Sample, count: Int, ends: Ends, tolerance: F64) -> List<Point>? {
+  proved require every point in sample.points { point.at.is_finite() }
+
+  built = rule_for_sample(sample, count, ends, tolerance) catch :nothing_verified { return none }
+  if built.outcome is not :as_requested { return none }
+  List.filled_by(count, k => Point { at: built.nodes[k], weight: built.weights[k] })
 }
 
 // A symmetric input's odd rules all have a node at its mean. Rounding would make those differ, and

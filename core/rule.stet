@@ -35,8 +35,8 @@ pub type Rule {
 }
   claim @nodes.size > 0 and @weights.size == @nodes.size
   claim every k in 1..@nodes.size { @nodes[k - 1] < @nodes[k] }
-  claim every node in @nodes { @low <= node <= @high }
-  claim every weight in @weights { weight > 0.0 }
+  claim every node in @nodes { node.is_finite() and @low <= node <= @high }
+  claim every weight in @weights { weight.is_finite() and weight > 0.0 }
   claim if @ends.fixes_low { @nodes[0] == @low }
   claim if @ends.fixes_high { @nodes[@nodes.size - 1] == @high }
   claim match @outcome {
@@ -89,6 +89,7 @@ pub data Request { count: Size, ends: Ends, low: F64, high: F64, tolerance: F64 
 
 pub fn rule_for_sample(sample: Sample, count: Int, ends: Ends, tolerance: F64) -> Rule {
   require count >= ends.fewest_nodes()
+  proved require every point in sample.points { point.at.is_finite() }
   claim succeeds or (fails Problem.nothing_verified and sample.points.size > count)
   claim if succeeds {
     result.answers(count, ends) and result.nodes.size <= sample.points.size
@@ -122,6 +123,8 @@ pub fn frame_of(sample: Sample) -> Frame {
 }
 
 fn whole_sample(sample: Sample, ends: Ends, tolerance: F64) -> Rule {
+  proved require every point in sample.points { point.at.is_finite() }
+
   Rule {
     nodes: sample.points.map(point => point.at),
     weights: sample.points.map(point => point.weight),
@@ -314,6 +317,7 @@ fn is_well_formed(points: [Point], size: Size, request: Request) -> Bool {
   if points.size != size or size == 0 { return false }
   if ends.fixes_low and points[0].at != low { return false }
   if ends.fixes_high and points[size - 1].at != high { return false }
+  if not points.all(point => point.at.is_finite() and point.weight.is_finite()) { return false }
 
   points.all(point => low <= point.at <= high and point.weight > 0.0)
     and every k in 1..size { points[k - 1].at < points[k].at }

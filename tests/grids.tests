@@ -97,6 +97,12 @@ test "an input whose smaller rules are broken by rounding is used whole" {
   expect grid.mean(point => point[0] - 1e16).is_near(1.0, 1e-12)
 }
 
+test "an input none of whose smaller rules can be verified is used whole" {
+  values = List.filled_by(each(16..=20), k => F64(k))
+  rule = from_sample(values, 20, Options { tolerance: 1e-17 })
+  expect_total_degree(sparse_grid([rule, rule], 3), [values, values])
+}
+
 test "a grid that can't be built is refused" {
   (large, small) = (from_density(_ => 1.0, 0.0, 1.0, 3), from_density(_ => 1.0, 0.0, 1.0, 2))
   expect sparse_grid([], 1) fails :no_inputs
