@@ -5,7 +5,7 @@ pub module
 
 import ./core/density { first_spans, settle }
 import ./core/ends
-import ./core/grid
+import ./core/grid { is_in_range }
 import ./core/moments { Target }
 import ./core/problem
 import ./core/rule { Request, frame_of, is_largest_verified, points_of }
@@ -165,6 +165,11 @@ pub fn sparse_grid(rules: [Rule], degree: Int) -> Grid fails Problem {
     == (rules.size > 0
       and degree >= 0
       and every input in rules { input.degree >= degree or input.outcome is :whole_sample })
+
+  claim if succeeds { result.degree == degree }
+  claim if succeeds {
+    every point in result.points { is_in_range(point, rules) }
+  }
 
   if rules.is_empty() { fail Problem.no_inputs }
   if degree < 0 { fail Problem.bad_degree }

@@ -14,6 +14,15 @@ pub type Grid {
   pub readonly degree: Int,
 }
   claim @weights.size == @points.size
+  claim every j in 0..@points.size {
+    every i in 0..j { @points[i] != @points[j] }
+  }
+
+// True if the point has a coordinate for each input, within that input's range.
+pub spec fn is_in_range(point: [F64], rules: [Rule]) -> Bool {
+  point.size == rules.size
+    and every k, x in point { x.is_finite() and rules[k].low <= x <= rules[k].high }
+}
 
 // Returns the model's weighted average. It's called once at each point, in order.
 pub fn Grid.mean<E>(self, model: fn([F64]) -> F64 fails E) -> F64 fails E {
@@ -24,15 +33,47 @@ pub fn Grid.mean<E>(self, model: fn([F64]) -> F64 fails E) -> F64 fails E {
 
 // Each rule has to reach the degree.
 pub fn combine(rules: [Rule], degree: Int) -> Grid {
-  claim succeeds
+  claim succeeds and result.degree == degree
+  claim succeeds and every point in result.points { is_in_range(point, rules) }
 
   ladders = rules.map(rule => ladder(rule, degree))
   sums = smolyak_sum(ladders, degree / 2) else full_product(ladders)
+  prove every k in 0..rules.size { stays_within(ladders[k], rules[k].low, rules[k].high) }
+  prove every bits, _ in sums { is_key(bits) and is_in_range(bits.map(F64.from_bits), rules) } by {
+    decodes_in_range(bits, ladders, rules)
+  }
+
+  grid_of(sums, degree)
+}
+
+// Leaves out the points whose weights have canceled.
+fn grid_of(sums: Sums, degree: Int) -> Grid {
+  proved require every bits, _ in sums { is_key(bits) }
+  claim result.degree == degree
+  claim every point in result.points {
+    any bits, _ in sums { identical(point, bits.map(F64.from_bits)) }
+  }
 
   var points = List<List<F64>>(), weights = List<F64>()
   for bits, weight in sums {
+    invariant every point in points {
+      any key, _ in sums {
+        not _rest.has(key) and identical(point, key.map(F64.from_bits))
+      }
+    }
+
+    invariant every j in 0..points.size {
+      every i in 0..j { points[i] != points[j] }
+    }
+
     if weight == 0.0 { continue }
-    points.push(bits.map(coordinate => F64.from_bits(coordinate)))
+    prove every key, _ in sums {
+      key == bits or key.map(F64.from_bits) != bits.map(F64.from_bits)
+    } by {
+      one_key_for_each_point(key, bits)
+    }
+
+    points.push(bits.map(F64.from_bits))
     weights.push(weight)
   }
 
@@ -43,13 +84,21 @@ pub fn combine(rules: [Rule], degree: Int) -> Grid {
 // grid's degree, and the last always reaches the grid's.
 type Ladder = List<List<Point>>
 
+spec fn stays_within(rungs: [List<Point>], low: F64, high: F64) -> Bool {
+  every rung in rungs {
+    every point in rung { point.at.is_finite() and low <= point.at <= high }
+  }
+}
+
 // The smaller rules are built and verified with the given one as their sample.
 fn ladder(rule: Rule, degree: Int) -> Ladder {
-  claim succeeds
+  claim succeeds and stays_within(result, rule.low, rule.high)
 
   sample = Sample.new(rule.nodes, rule.weights)
   var rungs = List<List<Point>>()
   for level in 0..=degree / 2 {
+    invariant stays_within(rungs, rule.low, rule.high)
+
     // Every input that isn't being varied sits at level 0, so that has to be a single node.
     ends = if level == 0 { Ends.neither } else { rule.ends }
     count = (min(2 * level + 1, degree) + ends.count()) / 2 + 1
@@ -68,6 +117,12 @@ fn ladder(rule: Rule, degree: Int) -> Ladder {
 // Returns none if the sample has no more points than that, or rounding breaks the rule.
 fn smaller_rule(sample: Sample, count: Int, ends: Ends, tolerance: F64) -> List<Point>? {
   proved require every point in sample.points { point.at.is_finite() }
+  claim succeeds
+  claim if succeeds and result is some(rung) {
+    every point in rung {
+      point.at.is_finite() and sample.low() <= point.at <= sample.high()
+    }
+  }
 
   built = rule_for_sample(sample, count, ends, tolerance) catch :nothing_verified { return none }
   if built.outcome is not :as_requested { return none }
@@ -78,6 +133,9 @@ fn smaller_rule(sample: Sample, count: Int, ends: Ends, tolerance: F64) -> List<
 // the model would be run again at each. They're joined if that moves them far less than the
 // tolerance.
 fn share_center(edit rungs: Ladder, rule: Rule) {
+  proved require stays_within(rungs, rule.low, rule.high)
+  claim stays_within(rungs, rule.low, rule.high)
+
   center = rungs[0][0].at
   blur = rule.mean(x => (x / 2.0 - center / 2.0).abs()) * rule.tolerance / 1000.0
   for edit rung in rungs {
@@ -90,7 +148,20 @@ fn share_center(edit rungs: Ladder, rule: Rule) {
 // The weight of each point, by the bits of its coordinates.
 type Sums = Map<List<u64>, F64>
 
+// True if each coordinate is a node of one of its own input's rules.
+spec fn is_on(bits: [u64], ladders: [Ladder]) -> Bool {
+  bits.size == ladders.size and every k in 0..bits.size { has_node(ladders[k], bits[k]) }
+}
+
+spec fn has_node(rungs: [List<Point>], bits: u64) -> Bool {
+  any rung in rungs {
+    any point in rung { (point.at + 0.0).bits() == bits }
+  }
+}
+
 fn full_product(ladders: [Ladder]) -> Sums {
+  claim every bits, _ in result { is_on(bits, ladders) }
+
   var sums = Sums()
   add_product(edit sums, ladders, ladders.map(rungs => rungs.size - 1), 1.0)
   sums
@@ -99,12 +170,19 @@ fn full_product(ladders: [Ladder]) -> Sums {
 // Combines the products whose levels add up to at most `budget`. Returns none if that takes as many
 // points as the full product, as it does for two or three inputs.
 fn smolyak_sum(ladders: [Ladder], budget: Int) -> Sums? {
+  claim if result is some(found) {
+    every bits, _ in found { is_on(bits, ladders) }
+  }
+
   var full_size = 1.0
   for rungs in ladders { full_size *= F64(rungs[rungs.size - 1].size) }
 
   heights = ladders.map(rungs => rungs.size)
   var sums = Sums(), levels = List.filled(ladders.size, 0)
   loop {
+    invariant levels.size == ladders.size
+    invariant every bits, _ in sums { is_on(bits, ladders) }
+
     factor = coefficient(levels, heights, budget)
     if factor != 0.0 { add_product(edit sums, ladders, levels, factor) }
     if F64(sums.size) >= full_size { return none }
@@ -129,11 +207,20 @@ fn coefficient(levels: [Int], heights: [Int], budget: Int) -> F64 {
 }
 
 fn add_product(edit sums: Sums, ladders: [Ladder], levels: [Int], factor: F64) {
+  proved require levels.size == ladders.size
+  proved require every key, _ in sums { is_on(key, ladders) }
+  claim every key, _ in sums { is_on(key, ladders) }
+
   sizes = List.filled_by(levels.size, k => ladders[k][levels[k]].size)
   var picks = List.filled(levels.size, 0)
   loop {
+    invariant picks.size == ladders.size
+    invariant every key, _ in sums { is_on(key, ladders) }
+
     var bits = List<u64>(), weight = factor
     for k, pick in picks {
+      invariant bits.size == k and every i in 0..k { has_node(ladders[i], bits[i]) }
+
       point = ladders[k][levels[k]][pick]
       bits.push((point.at + 0.0).bits())  // Adding 0 turns -0 into 0.
       weight *= point.weight
@@ -159,4 +246,49 @@ fn advance(edit digits: [Int], limits: [Int], budget: Int) -> Bool {
   }
 
   false
+}
+
+// True if no coordinate is -0, which equals 0 but has other bits.
+spec fn is_key(bits: [u64]) -> Bool {
+  every b in bits { (F64.from_bits(b) + 0.0).bits() == b }
+}
+
+proof fn decodes_in_range(bits: [u64], ladders: [Ladder], rules: [Rule]) {
+  require ladders.size == rules.size, is_on(bits, ladders)
+  require every k in 0..rules.size { stays_within(ladders[k], rules[k].low, rules[k].high) }
+  claim is_key(bits) and is_in_range(bits.map(F64.from_bits), rules)
+
+  prove every k in 0..bits.size { decodes_within(bits[k], rules[k].low, rules[k].high) } by {
+    node_decodes(ladders[k], bits[k], rules[k].low, rules[k].high)
+  }
+}
+
+spec fn decodes_within(bits: u64, low: F64, high: F64) -> Bool {
+  x = F64.from_bits(bits)
+  (x + 0.0).bits() == bits and x.is_finite() and low <= x <= high
+}
+
+proof fn node_decodes(rungs: [List<Point>], bits: u64, low: F64, high: F64) {
+  require stays_within(rungs, low, high), has_node(rungs, bits)
+  claim decodes_within(bits, low, high)
+
+  prove every x: F64 {
+    if x.is_finite() and low <= x <= high { decodes_within((x + 0.0).bits(), low, high) }
+  } by {
+    prove F64.from_bits((x + 0.0).bits()) == x
+  }
+}
+
+proof fn one_key_for_each_point(a: [u64], b: [u64]) {
+  require is_key(a), is_key(b)
+  claim a == b or a.map(F64.from_bits) != b.map(F64.from_bits)
+
+  if a.map(F64.from_bits) == b.map(F64.from_bits) {
+    prove a.size == b.size
+    prove every k in 0..a.size { a[k] == b[k] } by {
+      prove a.map(F64.from_bits)[k] == b.map(F64.from_bits)[k]
+      prove F64.from_bits(a[k]) == F64.from_bits(b[k])
+      prove (F64.from_bits(a[k]) + 0.0).bits() == (F64.from_bits(b[k]) + 0.0).bits()
+    }
+  }
 }

@@ -177,7 +177,11 @@ pub fn largest_rule(sample: Sample, target: Target, request: Request) -> Rule {
     if not is_well_formed(points, size, request) or not target.is_met(points, degree) { continue }
     if not sample.is_interlaced_by(points) { continue }
 
-    return Rule {
+    prove every larger in 0..count + 1 {
+      if would_pass(larger, sample, target, request) { gaussian_degree(larger, ends) <= degree }
+    }
+
+    built = Rule {
       nodes: points.map(point => point.at),
       weights: points.map(point => point.weight),
       degree,
@@ -194,6 +198,10 @@ pub fn largest_rule(sample: Sample, target: Target, request: Request) -> Rule {
       high,
       total_weight: sample.total_weight,
     }
+
+    // The points that were verified are the ones that are returned.
+    prove identical(points_of(built), points)
+    return built
   }
 
   fail Problem.nothing_verified
