@@ -27,4 +27,5 @@
 - Breaks may come in any order, and those outside the range are ignored.
 - A grid is refused if one of its rules doesn't reach its degree.
 - A grid is the full product of its rules when that takes no more points than the sparse one.
-- A grid of degree 0 or 1 is one point, at the inputs' means, even if they have fixed ends.
+- A grid of degree 0 or 1 is one point, at the inputs' means, even if they have fixed ends. But at any degree, an input whose smaller rules are broken by rounding is used whole.
+- A fixed end that's far beyond an input's weight is left out of the grid's smaller rules, where its rounding would spoil the degree. That input's largest rule in the grid still has it.

@@ -2,8 +2,9 @@
 // fewer points than the product of the full rules has.
 
 import ./ends { Ends }
+import ./frame { Frame }
 import ./jacobi { Point }
-import ./rule { Rule, rule_for_sample }
+import ./rule { Rule, frame_of, rule_for_sample }
 import ./sample { Sample }
 
 // Each point has a coordinate for each input, and no point is listed twice. The weights add up to
@@ -101,8 +102,13 @@ fn ladder(rule: Rule, degree: Int) -> Ladder {
 
     // Every input that isn't being varied sits at level 0, so that has to be a single node.
     ends = if level == 0 { Ends.neither } else { rule.ends }
-    count = (min(2 * level + 1, degree) + ends.count()) / 2 + 1
-    rung = smaller_rule(sample, count, ends, rule.tolerance) else {
+    reach = min(2 * level + 1, degree)
+    var found = smaller_rule(sample, reach, ends, rule.tolerance)
+    if reach < degree and found is some(points) and overshoots(points, sample, degree) {
+      found = smaller_rule(sample, reach, :neither, rule.tolerance)
+    }
+
+    rung = found else {
       rungs.push(sample.points)
       break
     }
@@ -114,8 +120,9 @@ fn ladder(rule: Rule, degree: Int) -> Ladder {
   rungs
 }
 
-// Returns none if the sample has no more points than that, or rounding breaks the rule.
-fn smaller_rule(sample: Sample, count: Int, ends: Ends, tolerance: F64) -> List<Point>? {
+// Returns the smallest rule that reaches the degree, or none if it's no smaller than the sample or
+// rounding breaks it.
+fn smaller_rule(sample: Sample, degree: Int, ends: Ends, tolerance: F64) -> List<Point>? {
   proved require every point in sample.points { point.at.is_finite() }
   claim succeeds
   claim if succeeds and result is some(rung) {
@@ -124,9 +131,24 @@ fn smaller_rule(sample: Sample, count: Int, ends: Ends, tolerance: F64) -> List<
     }
   }
 
+  count = (degree + ends.count()) / 2 + 1
   built = rule_for_sample(sample, count, ends, tolerance) catch :nothing_verified { return none }
   if built.outcome is not :as_requested { return none }
   List.filled_by(count, k => Point { at: built.nodes[k], weight: built.weights[k] })
+}
+
+// This costs the grid three digits.
+const max_overshoot = 1000.0
+
+// Returns whether a small rule's moment of this degree dwarfs the sample's, as it does if it has a
+// fixed end far beyond the weight. The grid would cancel that error, but not the rounding of it.
+fn overshoots(points: [Point], sample: Sample, degree: Int) -> Bool {
+  frame = frame_of(sample)
+  magnitude(points, frame, degree) > max_overshoot * magnitude(sample.points, frame, degree)
+}
+
+fn magnitude(points: [Point], frame: Frame, degree: Int) -> F64 {
+  points.sum(point => point.weight * frame.to_unit(point.at).abs().pow(F64(degree)))
 }
 
 // A symmetric input's odd rules all have a node at its mean. Rounding would make those differ, and

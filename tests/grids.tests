@@ -1,4 +1,6 @@
-import quadrature { Ends, Grid, Options, from_density, from_sample, sparse_grid }
+import quadrature {
+  Ends, Grid, Options, from_density, from_sample, from_weighted_sample, sparse_grid,
+}
 import ./checks { Shape, draw, ones, weighted_mean }
 
 // Lists each way to give `inputs` exponents that add up to at most `degree`.
@@ -84,6 +86,29 @@ test "an input's fixed ends are in the grid" {
   rule = from_density(_ => 1.0, 2.0, 3.0, 4, Options { ends: :both })
   grid = sparse_grid(List.filled(6, rule), each(2, 3, 5))
   expect grid.points.any(point => point[4] == 2.0) and grid.points.any(point => point[4] == 3.0)
+}
+
+test "a fixed end that's far beyond the weight doesn't spoil the grid's degree" {
+  (high, ends) = (each(20.0, 100.0, 1e3, 1e6), each(Ends.high, Ends.both))
+  rule = from_density(x => (-x).exp(), 0.0, high, 6, Options { ends })
+  grid = sparse_grid(List.filled(5, rule), 9)
+  expect grid.weights.any(weight => weight < 0.0) and grid.points.any(point => point[0] == high)
+  for powers in exponents(2, 9) {
+    wanted = rule.mean(x => x.powi(powers[0])) * rule.mean(x => x.powi(powers[1]))
+    expect grid.mean(point => monomial(point[..2], powers)).is_near(wanted, 1e-9 * wanted)
+  }
+}
+
+test "a grid is right for weighted samples whose far values barely count" (seed: u8) {
+  values = draw(each(Shape.all), 40, seed)
+  weights = values.map(x => (1.0 + x.abs()).powi(-12))
+  rule = from_weighted_sample(values, weights, 5, Options { ends: each(Ends.all) })
+  grid = sparse_grid(List.filled(5, rule), 7)
+  for k in 0..=7 {
+    wanted = weighted_mean(values, weights, x => x.powi(k))
+    size = weighted_mean(values, weights, x => x.abs().powi(k))
+    expect grid.mean(point => point[2].powi(k)).is_near(wanted, 1e-9 * size)
+  }
 }
 
 test "whole samples reach any degree" {
