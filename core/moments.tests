@@ -44,3 +44,24 @@ test "a node or a weight that's slightly off, or is NaN, doesn't pass" {
 test "nothing passes at a degree that wasn't measured" {
   expect not even_target(3).is_met(legendre(4), 4)
 }
+
+test "a moment may be off by the tolerance and by its nodes' rounding, and no more" {
+  // The data is `center` ± 1, so each magnitude is 1. Rounding counts for at most a millionth.
+  (center, rounding) = each((0.0, 0.0), (1e9, 2.22e-7), (-1e9, 2.22e-7), (1e13, 1e-6))
+  points = [Point { at: center - 1.0, weight: 0.5 }, Point { at: center + 1.0, weight: 0.5 }]
+  (tolerance, degree) = (each(1e-12, 1e-4), each(0, 1, 5))
+  target = Target.new(points, Frame.new(center - 1.0, center, center + 1.0), 5, tolerance)
+  for share in [-1.1, -0.9, 0.9, 1.1] {
+    power = share * (tolerance + F64(degree) * rounding)
+    chebyshev = share * (tolerance + 2.0 * F64(degree) * rounding)
+    for error in [Moment { power }, Moment { chebyshev }] {
+      expect (target.misfit(degree, error, Moment {}) <= 1.0) == (share.abs() < 1.0)
+    }
+  }
+}
+
+test "a moment that has underflowed matches nothing, not even itself" {
+  points = [Point { at: 0.0, weight: 1.0 }, Point { at: 1.0, weight: 1e-310 }]
+  target = Target.new(points, Frame.new(0.0, 0.0, 1.0), 1, 1e-9)
+  expect target.is_met(points, 0) and not target.is_met(points, 1)
+}

@@ -33,3 +33,14 @@ test "a rule interlaces if no node is ahead of its share of the sample, or behin
   nodes = [Point { at: first, weight: 0.5 }, Point { at: second, weight: 0.5 }]
   expect sample.is_interlaced_by(nodes) == is_interlaced
 }
+
+test "interlacing forgives rounding, but not a misplaced weight" {
+  sample = Sample.new([1.0, 2.0, 3.0, 4.0], [1.0, 1.0, 1.0, 1.0])
+  error = each(1e-9, 1e-5)
+  nodes = [Point { at: 2.5, weight: 0.5 - error }, Point { at: 3.5, weight: 0.5 + error }]
+  expect sample.is_interlaced_by(nodes) == (error == 1e-9)
+}
+
+test "the median has half of the weight on each side" {
+  expect median(List.filled_by(101, k => Point { at: F64(k), weight: 1.0 })) == 50.0
+}

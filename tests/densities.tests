@@ -1,5 +1,5 @@
 import math { pi }
-import quadrature { Ends, Options, from_density }
+import quadrature { Ends, Options, Rule, from_density }
 import ./checks { expect_exact, expect_near }
 
 test "an even weight gives the Gauss-Legendre rule" {
@@ -118,5 +118,58 @@ test "one bad answer is enough to refuse a density, whenever it comes" {
       left -= 1
       if left == 0 { bad } else { (-x).exp() }
     }, low, high, 2) fails :bad_density(_)
+  }
+}
+
+test "a density is only evaluated inside its range, and never at 0 or at a break" {
+  (low, high) = each((-1.0, 2.0), (0.5, 2.0), (-F64.infinity(), 2.0), (-1.0, F64.infinity()))
+  options = Options { breaks: [1.5, 1.0] }
+  var places = List<F64>()
+  rule = from_density(x => {
+    places.push(x)
+    (-x * x).exp() * [low, 0.0, 1.0, 1.5, high].sum(edge => (x - edge).abs().pow(-0.3))
+  }, low, high, 3, options)
+
+  expect rule.outcome == :as_requested
+  expect places.all(x => low < x < high and x != 0.0 and not options.breaks.has(x))
+}
+
+test "breaks outside the range are ignored" {
+  options = Options { breaks: [each(-F64.infinity(), -3.0, 1.0, 2.0, 9.0, F64.infinity())] }
+  expect from_density(_ => 1.0, 1.0, 2.0, 3, options) == from_density(_ => 1.0, 1.0, 2.0, 3)
+}
+
+test "a peak that's a thousandth of the range wide needs no break" (place: u8) {
+  peak = (F64(place) + 2.0) / 259.0
+  rule = from_density(x => 1.0 + (-((x - peak) / 2.5e-4).powi(2)).exp(), 0.0, 1.0, 2)
+  expect rule.total_weight.is_near(1.0 + 2.5e-4 * pi.sqrt(), 1e-9)
+}
+
+test "the degree is true at any tolerance, however early the splits run out" {
+  (tolerance, stairs) = (each(1e-3, 1e-6, 1e-9), each(3, 23))
+  var rules = List<Rule>()
+  for power in 4..30 {
+    options = Options { tolerance, max_splits: 1.4.powi(power).to_int() else panic("too large") }
+    rule = from_density(
+      x => (x * F64(stairs)).floor(),
+      0.0,
+      1.0,
+      3,
+      options,
+    ) catch :not_integrable {
+      continue
+    }
+
+    rules.push(rule)
+  }
+
+  expect rules.last()?.outcome == :as_requested
+  for rule in rules {
+    for k in 0..=rule.degree {
+      // Each stair adds 1 from where it starts.
+      wanted =
+        List.filled_by(stairs, i => 1.0 - (F64(i + 1) / F64(stairs)).powi(k + 1)).sum() / F64(k + 1)
+      expect (rule.integral(x => x.powi(k)) / wanted).is_near(1.0, tolerance)
+    }
   }
 }

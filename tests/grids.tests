@@ -111,6 +111,26 @@ test "a grid is right for weighted samples whose far values barely count" (seed:
   }
 }
 
+test "fixed ends are in the grid however far out they are" {
+  rule = from_density(x => (-x * x).exp(), -1e5, 1e5, 6, Options { ends: :both })
+  grid = sparse_grid(List.filled(6, rule), 5)
+  expect grid.points.any(point => point[4] == -1e5) and grid.points.any(point => point[4] == 1e5)
+}
+
+test "an input that's only nearly symmetric keeps its skew" {
+  skew = each(1e-6, 1e-7, 1e-8)
+  values = List.filled_by(21, k => F64(k - 10) / 10.0).map(x => x + skew * x * x)
+  grid = sparse_grid(List.filled(5, from_sample(values, 3)), 5)
+  expect_total_degree(grid, List.filled(5, values))
+}
+
+test "a grid's smaller rules are held to their input's tolerance" {
+  // These F64s are 1/64 apart, which is too coarse for any rule but the whole sample.
+  offsets = List.filled_by(12, k => F64(k * k))
+  grid = sparse_grid([from_sample(offsets.map(x => 1e14 + x), 12)], 3)
+  expect grid.mean(point => point[0] - 1e14).is_near(offsets.sum() / 12.0, 1e-9)
+}
+
 test "whole samples reach any degree" {
   grid = sparse_grid(List.filled(3, from_sample([0.0, 1.0], 2)), Int.max_value())
   expect grid.weights == List.filled(8, 0.125)

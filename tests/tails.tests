@@ -118,3 +118,35 @@ test "an infinite range has to make sense" {
   expect from_density(bell, 0.0, infinity, 2, Options { ends: :high }) fails :infinite_end
   expect from_density(bell, -infinity, 0.0, 2, Options { ends: :both }) fails :infinite_end
 }
+
+test "a peak is found far beyond the rest, if it's a hundredth of its distance wide" {
+  for power in 2..=11 {
+    far = 1.37 * 10.0.powi(power)
+    rule = from_density(
+      x => if far < x < 1.0101 * far { 1.0 / far } else { (-x).exp() },
+      0.0,
+      infinity,
+      1,
+    )
+    expect rule.total_weight.is_near(1.0101, 1e-9)
+  }
+}
+
+test "a NaN only ends the range if it follows a 0" {
+  cut = from_density(
+    x => if x < 1.0 { 1.0 } else if x < 9.0 { 0.0 } else { F64.nan() },
+    0.0,
+    infinity,
+    1,
+  )
+  expect_near(cut.nodes, [0.5], 1e-9)
+
+  // This one is seen by the search toward infinity, and never again.
+  var is_first = true
+  expect from_density(
+    x => if x > 1.0 and replace(edit is_first, false) { F64.nan() } else { bell(x) },
+    0.0,
+    infinity,
+    1,
+  ) fails :bad_density(_)
+}
