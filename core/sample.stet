@@ -199,7 +199,7 @@ fn merge_repeats(sorted: [Point]) -> List<Point> {
   merged
 }
 
-// Adds in pairs, so that rounding doesn't build up. Nothing can be proved about `math.sum_of`.
+// Adds by halves, so that rounding doesn't build up. Nothing can be proved about `math.sum_of`.
 fn weight_of(points: [Point]) -> F64 {
   proved require points.size > 0 and every point in points { 0.0 <= point.weight <= 1.0 }
   claim terminates
@@ -211,7 +211,21 @@ fn weight_of(points: [Point]) -> F64 {
   // This leaves room for each addition to round up.
   claim 0.0 <= result <= F64(4 * points.size - 3)
 
-  if points.size == 1 { return points[0].weight }
+  if points.size <= 16 {
+    var total = points[0].weight
+    for k in 1..points.size {
+      invariant 0.0 <= total <= F64(4 * k - 3)
+      invariant every i in 0..k { points[i].weight <= total }
+      invariant if total > 0.0 {
+        any point in points { point.weight > 0.0 }
+      }
+
+      total += points[k].weight
+    }
+
+    return total
+  }
+
   half = points.size / 2
 
   // allow(deep-input): each call halves the points.
