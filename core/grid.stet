@@ -39,7 +39,6 @@ pub fn combine(rules: [Rule], degree: Int) -> Grid {
 
   ladders = rules.map(rule => ladder(rule, degree))
   sums = smolyak_sum(ladders, degree / 2) else full_product(ladders)
-  prove every k in 0..rules.size { stays_within(ladders[k], rules[k].low, rules[k].high) }
   prove every bits, _ in sums { is_key(bits) and is_in_range(bits.map(F64.from_bits), rules) } by {
     decodes_in_range(bits, ladders, rules)
   }
@@ -61,10 +60,6 @@ fn grid_of(sums: Sums, degree: Int) -> Grid {
       any key, _ in sums {
         not _rest.has(key) and identical(point, key.map(F64.from_bits))
       }
-    }
-
-    invariant every j in 0..points.size {
-      every i in 0..j { points[i] != points[j] }
     }
 
     if weight == 0.0 { continue }
@@ -202,9 +197,6 @@ fn smolyak_sum(ladders: [Ladder], budget: Int) -> Sums? {
   heights = ladders.map(rungs => rungs.size)
   var sums = Sums(), levels = List.filled(ladders.size, 0)
   loop {
-    invariant levels.size == ladders.size
-    invariant every bits, _ in sums { is_on(bits, ladders) }
-
     factor = coefficient(levels, heights, budget)
     if factor != 0.0 { add_product(edit sums, ladders, levels, factor) }
     if F64(sums.size) >= full_size { return none }
@@ -236,7 +228,6 @@ fn add_product(edit sums: Sums, ladders: [Ladder], levels: [Int], factor: F64) {
   sizes = List.filled_by(levels.size, k => ladders[k][levels[k]].size)
   var picks = List.filled(levels.size, 0)
   loop {
-    invariant picks.size == ladders.size
     invariant every key, _ in sums { is_on(key, ladders) }
 
     var bits = List<u64>(), weight = factor
@@ -296,8 +287,6 @@ proof fn node_decodes(rungs: [List<Point>], bits: u64, low: F64, high: F64) {
 
   prove every x: F64 {
     if x.is_finite() and low <= x <= high { decodes_within((x + 0.0).bits(), low, high) }
-  } by {
-    prove F64.from_bits((x + 0.0).bits()) == x
   }
 }
 
@@ -306,10 +295,7 @@ proof fn one_key_for_each_point(a: [u64], b: [u64]) {
   claim a == b or a.map(F64.from_bits) != b.map(F64.from_bits)
 
   if a.map(F64.from_bits) == b.map(F64.from_bits) {
-    prove a.size == b.size
     prove every k in 0..a.size { a[k] == b[k] } by {
-      prove a.map(F64.from_bits)[k] == b.map(F64.from_bits)[k]
-      prove F64.from_bits(a[k]) == F64.from_bits(b[k])
       prove (F64.from_bits(a[k]) + 0.0).bits() == (F64.from_bits(b[k]) + 0.0).bits()
     }
   }

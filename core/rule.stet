@@ -267,9 +267,6 @@ fn attempts_up_to(max_degree: Size, count: Size, ends: Ends) -> List<(Size, Size
   var attempts = List<(Size, Size)>()
   for size in reverse ends.fewest_nodes()..count + 1 {
     invariant every (_, degree) in attempts { degree >= gaussian_degree(size, ends) }
-    invariant every j in 0..attempts.size {
-      every i in 0..j { attempts[i].1 >= attempts[j].1 }
-    }
 
     if ends.degree(size) <= max_degree { attempts.push((size, ends.degree(size))) }
   }

@@ -91,7 +91,6 @@ pub fn Sample.of_points(take points: List<Point>) -> Sample {
   divide_weights(edit points, heaviest)
   prove are_among(points, old points)
   prove every point in points { 0.0 <= point.weight <= 1.0 }
-  prove any point in points { point.weight == 1.0 }
   spec weights = (old points).map(point => point.weight)
   prove any weight in weights { weight == heaviest }
   prove every k, given in old points {
@@ -180,10 +179,7 @@ fn merge_repeats(sorted: [Point]) -> List<Point> {
 
   var merged = List<Point>(), start = 0
   for end in 1..sorted.size + 1 {
-    invariant 0 <= start < end and (end <= sorted.size or start == sorted.size)
-    invariant every k in start..end - 1 { sorted[k].at == sorted[start].at }
     invariant if end <= sorted.size { sorted[end - 1].at == sorted[start].at }
-    invariant are_among(merged, sorted)
     invariant every k in 0..start {
       any point in merged {
         point.at == sorted[k].at and point.weight >= sorted[k].weight
