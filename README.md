@@ -61,15 +61,40 @@ A rule is *verified* to `rule.degree`: for each degree up to that, its averages 
 - A million values take about 0.1 s for 10 nodes, and the time grows with values × nodes. It also grows with the square of the nodes, or their cube if rounding breaks many sizes, so a thousand nodes can take a minute.
 
 ## What's proved
-These hold for every one-dimensional rule that's returned:
-- Its nodes strictly increase from no lower than `rule.low` to no higher than `rule.high`, each has a positive weight, and a fixed end is exactly a node. That's proved outright for a whole sample. Other rules are checked for it on every call, and the proof is that none skips the check.
-- `rule.low` and `rule.high` are two of the sample's values, or the density's own ends.
+The proofs about `from_density` cover any density: proved.stet passes it one that may return any number, change its answer or fail. No proof rules out a panic, or a call that never ends.
+
+**Every one-dimensional rule**
 - It has no more nodes than you asked for, or than the sample has distinct values.
-- If it's labeled `:as_requested`, it has all of its nodes and their full degree. If it's labeled as limited, its degree is lower.
-- A sample with a value that isn't finite, or a weight that's negative, missing or not finite, never gets a rule.
+- With n nodes, its degree is 2n − 1, less one for each fixed end unless it's a whole sample. The only exception is a limited rule of the fewest nodes possible, which may have degree 0.
+- If it's labeled `:as_requested`, it has all of its nodes. If it's labeled as limited, its degree is lower than you asked for. A sample's rule is never `:limited_by_density`, and a density's is never `:whole_sample`.
+- `rule.low` and `rule.high` are the density's own ends, or the least and greatest of the sample's values that have weight.
+- A sample with no more distinct values than `count` gets a `:whole_sample` rule, and the nodes of such a rule are exactly the values that have weight.
 
-The claims of `from_density` are proved for any density: proved.stet passes it one that may return any number, change its answer or fail.
+The last two let a value be left out if its weight is under 1e-290 of the heaviest, since its share may underflow.
 
-The moments of any rule but a whole sample are checked on every call, at the degree that it reports. That check's arithmetic is only tested.
+**Every grid**
+- Each point has one finite coordinate for each input, within that input's range, and no point is listed twice.
+- It's refused if there are no rules, the degree is negative, or a rule that isn't a whole sample is short of the degree. It's never refused otherwise.
 
-The rest is only tested, against textbook rules, closed forms and exact sums: that ordinary data gets the rule that was asked for, that a limited rule is the largest that passes, that a density is integrated accurately, and that a grid reaches its degree and lists no point twice. A grid's degree follows from those of its one-dimensional rules, and isn't checked again at run time.
+**Input that makes no sense never gets a rule.** That's:
+- too small a count, or a tolerance that isn't between 0 and 1
+- a sample with a value that isn't finite, a weight that's negative, missing or not finite, or no weight at all
+- for a density, a `low` that isn't below `high`, a fixed end that's infinite, a break that's NaN, or a count above `max_splits`
+
+Any other sample gets a rule or fails with `:nothing_verified`, and any other request for a density gets as far as integrating it.
+
+## What's checked on every call
+For any rule but a whole sample, it's proved that the very nodes and weights that you get have passed these checks:
+- The nodes are finite and strictly increase within `rule.low` and `rule.high`, each has a finite, positive weight, and a fixed end is exactly a node. For a whole sample, that's proved outright.
+- The rule is verified at each degree up to the one that it reports. That's against your sample at your tolerance, or against the density's integrated moments at half of it.
+
+It's also proved that no larger rule, up to the count that you asked for, would have passed the same checks in that call.
+
+## What's only tested
+All of the arithmetic is, against textbook rules, closed forms and exact sums:
+- Each value's share of a sample's weight, and so a whole sample's weights.
+- The moments that verification compares, how much error it allows, and its comparison of running totals.
+- Building the rules that are checked, and so that ordinary data gets the rule that was asked for.
+- That asking for fewer nodes wouldn't get you a larger rule than a limited one. For a density it can, at a tolerance near 1e-13, since each count integrates it differently.
+- That a density is integrated accurately, is only evaluated within its range, and is refused if it's seen to be negative or infinite.
+- That a grid reaches its degree. That follows from its one-dimensional rules, and isn't checked again at run time. Its negative weights cost digits as the inputs grow: 40 inputs at degree 7 are tested to about 3e-9.
