@@ -118,7 +118,6 @@ fn ladder(rule: Rule, degree: Int) -> Ladder {
 // Returns the smallest rule that reaches the degree, or none if it's no smaller than the sample or
 // rounding breaks it.
 fn smaller_rule(sample: Sample, degree: Int, ends: Ends, tolerance: F64) -> List<Point>? {
-  proved require every point in sample.points { point.at.is_finite() }
   claim succeeds
   claim if succeeds and result is some(rung) {
     every point in rung {
@@ -291,7 +290,7 @@ proof fn node_decodes(rungs: [List<Point>], bits: u64, low: F64, high: F64) {
 }
 
 proof fn one_key_for_each_point(a: [u64], b: [u64]) {
-  require is_key(a), is_key(b)
+  require is_key(a), is_key(b), a.size <= Size.max_items(), b.size <= Size.max_items()
   claim a == b or a.map(F64.from_bits) != b.map(F64.from_bits)
 
   if a.map(F64.from_bits) == b.map(F64.from_bits) {

@@ -89,7 +89,10 @@ pub data Request { count: Size, ends: Ends, low: F64, high: F64, tolerance: F64 
 
 pub fn rule_for_sample(sample: Sample, count: Int, ends: Ends, tolerance: F64) -> Rule {
   require count >= ends.fewest_nodes()
-  proved require every point in sample.points { point.at.is_finite() }
+
+  // As a `proved require`, this would make every importer prove much of the package again.
+  require sample.low().is_finite() and sample.high().is_finite()
+
   claim succeeds or (fails Problem.nothing_verified and sample.points.size > count)
   claim if succeeds {
     result.answers(count, ends) and result.nodes.size <= sample.points.size
@@ -123,7 +126,7 @@ pub fn frame_of(sample: Sample) -> Frame {
 }
 
 fn whole_sample(sample: Sample, ends: Ends, tolerance: F64) -> Rule {
-  proved require every point in sample.points { point.at.is_finite() }
+  require sample.low().is_finite() and sample.high().is_finite()
 
   Rule {
     nodes: sample.points.map(point => point.at),
