@@ -5,7 +5,7 @@
 - **Where are the fixed endpoints?** Nodes have to stay within the data's range, so they're that range's own ends. A caller can't fix a node anywhere else.
 - **How close is "verified"?** The spec gives no tolerance. It's one part in 10^9, and the caller can choose another.
 - **What if even the smallest rule fails?** It's returned with degree 0 and labeled, as for a Cauchy density, which has no mean. If not even its weights are right, the call fails.
-- **Is "the largest rule that passed" the largest in this call, or that any smaller count would give?** It's this call's. A density is integrated for the count that's asked for, so near the limit of rounding the two can differ: for exp(-x) at a tolerance of 1e-13, asking for 18 nodes gets 18, and asking for 25 gets 7.
+- **Is "the largest rule that passed" the largest in this call, or that any smaller count would give?** It's this call's. A density is integrated for the count that's asked for, so the two may differ at a tolerance near rounding, or when `max_splits` runs out.
 
 ## Rules that must always hold
 1. My model is never run outside my data's range, or twice at one value: a rule's nodes strictly increase within that range, and a grid's points are distinct and within their inputs' ranges.

@@ -158,11 +158,37 @@ fn frame_around(pieces: [Piece], request: Request) -> Frame {
   Frame.new(low, median(lumps), high)
 }
 
-// Returns how far the piece's two opinions are apart at each degree, in units of what's allowed.
-fn Survey.errors(self, piece: Piece, degree: Size) -> List<F64> {
+fn Survey.opinions(self, piece: Piece, degree: Size) -> (List<Moment>, List<Moment>) {
   fine = moments_of(shares(piece.fine, @total), @target.frame, degree)
   rough = moments_of(shares(piece.rough, @total), @target.frame, degree)
+  (fine, rough)
+}
+
+// Returns how far the piece's two opinions are apart at each degree, in units of what's allowed.
+fn Survey.errors(self, piece: Piece, degree: Size) -> List<F64> {
+  (fine, rough) = @opinions(piece, degree)
   List.filled_by(degree + 1, k => @target.misfit(k, fine[k], rough[k]))
+}
+
+// For each degree, a piece's two opinions can differ by this share of its moments from rounding
+// alone.
+const rounding_noise = 16.0 * F64.epsilon()
+
+// Returns the piece's largest error that's more than rounding. Splitting doesn't cure that, and
+// would go on until there were so many points that their rounding broke every rule.
+fn Survey.curable_error(self, piece: Piece, degree: Size) -> F64 {
+  (fine, rough) = @opinions(piece, degree)
+  var largest = 0.0
+  for k, moment in fine {
+    error = @target.misfit(k, moment, rough[k])
+    if error <= largest { continue }
+
+    share = rounding_noise * F64(k + 1)
+    noise = Moment { power: share * moment.magnitude, chebyshev: share * fine[0].magnitude }
+    if error >= @target.misfit(k, noise, Moment {}) { largest = error }
+  }
+
+  largest
 }
 
 // Returns the degree up to which the chosen pieces' errors add up to no more than is allowed, or
@@ -184,11 +210,8 @@ fn Survey.settled_degree(self, pieces: [Piece], is_chosen: fn(Piece) -> Bool) ->
 fn Survey.doubtful(self, pieces: [Piece]) -> List<Bool> {
   // No work is spent on a moment that's spoiled by pieces that can't be improved.
   degree = @settled_degree(pieces, piece => not piece.span.can_split()) else 0
-  errors = pieces.map(piece => if piece.span.can_split() {
-    @errors(piece, degree).max() else panic("there's an error for degree 0")
-  } else {
-    0.0
-  })
+  errors =
+    pieces.map(piece => if piece.span.can_split() { @curable_error(piece, degree) } else { 0.0 })
 
   is_done = errors.sum() <= error_goal
   errors.map(error => not is_done and error > error_goal / F64(pieces.size))

@@ -146,7 +146,7 @@ test "a peak that's a thousandth of the range wide needs no break" (place: u8) {
 }
 
 test "the degree is true at any tolerance, however early the splits run out" {
-  (tolerance, stairs) = (each(1e-3, 1e-6, 1e-9), each(3, 23))
+  (tolerance, stairs) = (each(1e-3, 1e-6, 1e-9, 1e-12), each(3, 23))
   var rules = List<Rule>()
   for power in 4..30 {
     options = Options { tolerance, max_splits: 1.4.powi(power).to_int() else panic("too large") }

@@ -71,3 +71,12 @@ test "a rule meets the caller's own tolerance, and a looser one lets more nodes 
 
   expect 1 == sizes[0] and sizes[0] < sizes[1] < sizes[2] and sizes[2] == 8
 }
+
+test "a strict tolerance doesn't cost a smooth density its nodes" {
+  (count, options) = (each(12, 18, 25), Options { tolerance: 1e-12 })
+  rule = from_density(x => (-x).exp(), 0.0, F64.infinity(), count, options)
+  expect (rule.nodes.size, rule.outcome) == (count, :as_requested)
+  for k in 0..=rule.degree {
+    expect (rule.mean(x => x.powi(k)) / F64(k + 1).gamma()).is_near(1.0, 1e-12)
+  }
+}
