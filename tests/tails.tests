@@ -150,3 +150,9 @@ test "a NaN only ends the range if it follows a 0" {
     1,
   ) fails :bad_density(_)
 }
+
+test "a heavy tail whose formula overflows early doesn't get moments that it lacks" {
+  // Only the moments below degree 3 are finite. The denominator overflows at about 650,000.
+  rule = from_density(x => x.powi(49) / (1.0 + x).powi(53), 0.0, infinity, 5)
+  expect rule.outcome == :limited_by_density and rule.degree < 3
+}
