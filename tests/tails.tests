@@ -156,3 +156,45 @@ test "a heavy tail whose formula overflows early doesn't get moments that it lac
   rule = from_density(x => x.powi(49) / (1.0 + x).powi(53), 0.0, infinity, 5)
   expect rule.outcome == :limited_by_density and rule.degree < 3
 }
+
+// Ways to write x^(a - 1) / (1 + x)^(a + b). Each drops to 0 at a different place.
+type Formula = logarithms | quotient | product | root_of_squares | tiny
+
+fn beta_prime(formula: Formula, a: F64, b: F64, x: F64) -> F64 {
+  exact = ((a - 1.0) * x.ln() - (a + b) * x.log1p()).exp()
+  match formula {
+    :logarithms => exact
+    :quotient => x.pow(a - 1.0) / (1.0 + x).pow(a + b)
+    :product => x.pow(a - 1.0) * (1.0 + x).pow(-a - b)
+    :root_of_squares => (x.pow(2.0 * a - 2.0) / (1.0 + x).pow(2.0 * (a + b))).sqrt()
+    :tiny => 1e-295 * exact
+  }
+}
+
+test "a heavy tail's degree is true, however its formula is written" (rise: u8, fall: u8) {
+  (a, b) = (F64(rise % 150 + 1), F64(fall % 8 + 1))
+  (formula, unit) = (each(Formula.all), each(1.0, -1e12))
+  (low, high) = if unit > 0.0 { (0.0, infinity) } else { (-infinity, 0.0) }
+  options = Options { tolerance: 1e-4, max_splits: 5000 }
+  rule = from_density(
+    x => beta_prime(formula, a, b, x / unit),
+    low,
+    high,
+    5,
+    options,
+  ) catch problem {
+    expect formula is not :logarithms
+    expect problem is :not_integrable
+      or (problem is :bad_density(x) and not beta_prime(formula, a, b, x / unit).is_finite())
+    return
+  }
+
+  // Its moments are finite below degree b.
+  expect rule.outcome == :limited_by_density and F64(rule.degree) < b
+  expect formula is not :logarithms or F64(rule.degree + 2) >= b
+  var wanted = 1.0
+  for k in 1..=rule.degree {
+    wanted *= (a + F64(k - 1)) / (b - F64(k))
+    expect (rule.mean(x => (x / unit).powi(k)) / wanted).is_near(1.0, options.tolerance)
+  }
+}
