@@ -22,6 +22,7 @@
 - A whole sample of n values reports degree 2n − 1, though it's exact for any, and a grid accepts it at any degree.
 - Verification forgives the rounding of nodes that lie far from 0, such as timestamps, up to a millionth of the data's range. Coarser data gets a limited rule, unless its offset is subtracted first.
 - A density may be infinite at its ends, at 0 and at its breaks. Anywhere else, a value that's negative or not finite fails the call, except for a NaN that follows a 0 on the way to infinity, which ends the range.
+- A density that drops to 0 on the way to infinity is taken to go on unseen if it had faded to 1e-30 of its peak or was underflowing, or if it drops in mid-slope and later turns NaN. A moment that depends on that tail is unknown, so the rule is limited or refused. A break at the drop makes it a true cutoff.
 - A density whose own integral is infinite, or doesn't settle within `max_splits`, is refused. So is a `count` above `max_splits`.
 - The search toward infinity ends 10^12 times farther out than the last weight that it saw.
 - A spike within about 1e-9 of an end, a break or 0 is only looked for if the density has no weight anywhere else, or another break is as close to it.

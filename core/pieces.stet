@@ -73,7 +73,7 @@ pub fn spans_beyond<E>(ray: Ray, density: fn(F64) -> F64 fails E) -> List<Span> 
   reach = scan(ray, tip, density) else return spans
 
   spans.append(panels(ray, tip, reach.distance * scan_ratio, near => near / 4.0))
-  if reach.has_tail { spans.push(:tail(ray, reach.distance)) }
+  if reach.tail is some(start) { spans.push(:tail(ray, start)) }
   spans
 }
 
@@ -87,8 +87,9 @@ const widest_gap = 1e12
 // underflowed, or overflowed in a denominator.
 const faded = 1e-30
 
-// The farthest distance at which a density was positive, and whether it really goes on from there.
-data Reach { distance: F64, has_tail: Bool }
+// The farthest distance at which a density was positive, and where its tail starts if it really
+// goes on from there.
+data Reach { distance: F64, tail: F64? }
 
 // Returns none if the density was 0 at every probe.
 fn scan<E>(ray: Ray, from: F64, density: fn(F64) -> F64 fails E) -> Reach? {
@@ -98,18 +99,41 @@ fn scan<E>(ray: Ray, from: F64, density: fn(F64) -> F64 fails E) -> Reach? {
     x = ray.at(distance)
     value = density(x)
 
-    // Far past where it has died out, a formula such as x^3 * exp(-x) becomes infinity times 0.
-    if value.is_nan() and previous == 0.0 { break }
+    // Far past where it has died out, a formula such as x^3 * exp(-x) becomes infinity times 0. But
+    // x^50 / (1 + x)^53 does much the same, and is only 0 because its denominator overflows first.
+    if value.is_nan() and previous == 0.0 {
+      last = try reach
+      return Reach { ..last, tail: last.tail else sudden_drop(ray, last.distance, density) }
+    }
+
     if not is_weight(value) { fail Problem.bad_density(x) }
 
     peak = max(peak, value)
-    if value > 0.0 { reach = Reach { distance, has_tail: value / peak < faded } }
+    if value > 0.0 {
+      has_faded = value / peak < faded or value < F64.smallest_normal()
+      reach = Reach { distance, tail: if has_faded { distance } else { none } }
+    }
+
     previous = value
     distance *= scan_ratio
   }
 
   found = try reach
-  Reach { ..found, has_tail: found.has_tail or previous != 0.0 }
+  if previous == 0.0 { found } else { Reach { ..found, tail: found.distance } }
+}
+
+// Returns where the density falls to 0 before the scan's next probe, if an overflow could be why.
+// It can't be if the density is level there, as a histogram is, or slopes all the way down.
+fn sudden_drop<E>(ray: Ray, probe: F64, density: fn(F64) -> F64 fails E) -> F64? {
+  var brink = probe, beyond = probe * scan_ratio
+  while beyond - brink > 4.0 * F64.epsilon() * beyond {
+    middle = brink + (beyond - brink) / 2.0
+    if evaluate(ray.at(middle), density) > 0.0 { brink = middle } else { beyond = middle }
+  }
+
+  last = evaluate(ray.at(brink), density)
+  just_before = evaluate(ray.at(brink * (1.0 - 1e-6)), density)
+  if last != just_before and last > just_before / 2.0 { brink } else { none }
 }
 
 fn panels(ray: Ray, from: F64, to: F64, width_at: fn(F64) -> F64) -> List<Span> {

@@ -198,3 +198,21 @@ test "a heavy tail's degree is true, however its formula is written" (rise: u8, 
     expect (rule.mean(x => (x / unit).powi(k)) / wanted).is_near(1.0, options.tolerance)
   }
 }
+
+test "a density that slopes down to 0 has ended, even if its formula overflows later" {
+  power = each(0.1, 0.5, 1.0, 2.0)
+  rules = [1.0, infinity].map(high => {
+    from_density(x => max(0.0, 1.0 - x).pow(power) * x.exp(), 0.0, high, 4)
+  })
+
+  expect rules[1].outcome == :as_requested
+  expect_near(rules[1].nodes, rules[0].nodes, 1e-9)
+}
+
+test "a cutoff that looks like an overflow needs a break" {
+  expect from_density(cut_by_a_factor, 0.0, infinity, 2) fails :not_integrable
+  rule = from_density(cut_by_a_factor, 0.0, infinity, 2, Options { breaks: [1.0] })
+  expect rule.outcome == :as_requested and rule.total_weight.is_near(1.0.expm1(), 1e-9)
+}
+
+fn cut_by_a_factor(x: F64) -> F64 { F64(Int(x < 1.0)) * x.exp() }
