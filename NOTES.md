@@ -25,7 +25,7 @@
 - A density that drops to 0 on the way to infinity is taken to go on unseen if it had faded to 1e-30 of its peak or was underflowing, or if it drops in mid-slope and later turns NaN. A moment that depends on that tail is unknown, so the rule is limited or refused. A break at the drop makes it a true cutoff.
 - A density whose own integral is infinite, or doesn't settle within `max_splits`, is refused. So is a `count` above `max_splits`.
 - The search toward infinity ends 10^12 times farther out than the last weight that it saw.
-- A spike within about 1e-9 of an end, a break or 0 is only looked for if the density has no weight anywhere else, or another break is as close to it.
+- Within about 1e-10 of an end, a break or 0, a density is probed at each halving of the distance, down to 1e-300 or to 4e-15 of that place's size. A detail there is found if it's 4 times higher or lower than the trend. A probe that's negative or not finite only ends the probing.
 - Breaks may come in any order, and those outside the range are ignored.
 - A grid is refused if one of its rules doesn't reach its degree.
 - A grid is the full product of its rules when that takes no more points than the sparse one.

@@ -214,18 +214,46 @@ fn tip_points<E>(
   (order, second_order) = (1.0 + (outer / middle).log2(), 1.0 + (middle / inner).log2())
   if not is_integrable(order) or not is_integrable(second_order) {
     // All of this is a guess, so there's no second opinion to cancel it.
-    return ([Point { at: ray.at(far / 2.0), weight: far * max(outer, max(middle, inner)) }], [])
+    weight = far * max(outer, max(middle, inner)) + stray_weight(ray, far, _ => 0.0, density)
+    return ([Point { at: ray.at(far / 2.0), weight }], [])
   }
 
   // The rough points have their weight at the tip's two ends, so that its width counts as an error.
+  // So does any weight that the power doesn't account for.
   rough_weight = far * outer / (second_order + 1.0)
+  stray = stray_weight(ray, far, distance => far * outer * (distance / far).pow(order), density)
   (
     [Point { at: ray.at(far * order / (order + 1.0)), weight: far * outer / order }],
     [
-      Point { at: ray.edge, weight: rough_weight / second_order },
+      Point { at: ray.edge, weight: rough_weight / second_order + stray },
       Point { at: ray.at(far), weight: rough_weight },
     ],
   )
+}
+
+// Close to an edge, rounding alone can put a formula such as 1 / (exp(x) - 1) off by a factor of 2.
+const stray_factor = 4.0
+
+// Probes a tip all the way to its edge, and returns about how much weight is there that wasn't
+// expected, or is missing. `expected` gives the density times the distance.
+fn stray_weight<E>(
+  ray: Ray,
+  far: F64,
+  expected: fn(F64) -> F64,
+  density: fn(F64) -> F64 fails E,
+) -> F64 {
+  var stray = 0.0, distance = far / 8.0
+  while distance >= ray.closest() {
+    // A sound formula can break down this close, as sin(x)^2 / x^2 does, and then says no more.
+    value = density(ray.at(distance))
+    if not is_weight(value) { break }
+
+    (found, wanted) = (value * distance, expected(distance))
+    if max(found, wanted) > stray_factor * min(found, wanted) { stray += (found - wanted).abs() }
+    distance /= 2.0
+  }
+
+  stray
 }
 
 // A generous guess at the weight in a tail. It's only ever a second opinion, so a moment that

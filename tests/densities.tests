@@ -103,11 +103,11 @@ test "a density's failure reaches the caller" {
   expect from_density(unavailable, 0.0, 1.0, 2) fails Unavailable {}
 }
 
-test "one bad answer is enough to refuse a density, whenever it comes" {
+test "one bad answer is enough to refuse a density, unless it's right beside an edge" {
   (low, high) = each((1.0, 2.0), (1.0, F64.infinity()))
   var calls = 0
   _ = from_density(x => {
-    calls += 1
+    calls += Int(low + 2e-10 < x < high - 2e-10)
     (-x).exp()
   }, low, high, 2)
 
@@ -115,6 +115,7 @@ test "one bad answer is enough to refuse a density, whenever it comes" {
   for step in 0..=20 {
     var left = 1 + (calls - 1) * step / 20
     expect from_density(x => {
+      if not (low + 2e-10 < x < high - 2e-10) { return (-x).exp() }
       left -= 1
       if left == 0 { bad } else { (-x).exp() }
     }, low, high, 2) fails :bad_density(_)

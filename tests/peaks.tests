@@ -50,3 +50,13 @@ test "a peak at a break is counted or refused, down to the width of a few F64s" 
 
   expect rule.total_weight.is_near(2.0, 2e-9) and rule.nodes[0].is_near(peak / 2.0, 1e-9)
 }
+
+test "a sound formula may break down very close to an edge" {
+  // In turn, these become infinite, NaN and negative.
+  bose = from_density(x => x.sqrt() / (x.exp() - 1.0), 0.0, infinity, 3)
+  expect bose.total_weight.is_near(1.5.gamma() * 2.612375348685488, 1e-9)
+  inverse_gamma = from_density(x => x.pow(-11.0) * (-1.0 / x).exp(), 0.0, infinity, 3)
+  expect_exact(inverse_gamma, 3, k => (10.0 - k).gamma() / 10.0.gamma())
+  parabola = from_density(x => 0.01 - (x - 0.1).powi(2), 0.0, 0.2, 3)
+  expect_exact(parabola, 3, k => 6.0 * 0.2.pow(k) / (k + 2.0) / (k + 3.0))
+}
