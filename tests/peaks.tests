@@ -60,3 +60,14 @@ test "a sound formula may break down very close to an edge" {
   parabola = from_density(x => 0.01 - (x - 0.1).powi(2), 0.0, 0.2, 3)
   expect_exact(parabola, 3, k => 6.0 * 0.2.pow(k) / (k + 2.0) / (k + 3.0))
 }
+
+// Has a weight of 1.
+fn box(x: F64, start: F64, width: F64) -> F64 {
+  if start < x < start + width { 1.0 / width } else { 0.0 }
+}
+
+test "a far break doesn't hide a peak that's found without it" {
+  options = Options { breaks: each([], [1e8]) }
+  rule = from_density(x => (-x).exp() + box(x, 1500.0, 16.0), 0.0, infinity, 1, options)
+  expect rule.total_weight.is_near(2.0, 1e-9)
+}
