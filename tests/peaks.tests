@@ -71,3 +71,30 @@ test "a far break doesn't hide a peak that's found without it" {
   rule = from_density(x => (-x).exp() + box(x, 1500.0, 16.0), 0.0, infinity, 1, options)
   expect rule.total_weight.is_near(2.0, 1e-9)
 }
+
+test "an infinite range shows any peak that's a hundredth of its distance wide" (place: u16) {
+  distance = 1.0002.powi(place)
+  (start, low, breaks) = each<(F64, F64, List<F64>)>(
+    (distance, 0.0, []),
+    (distance, 0.0, [1e8]),
+    (distance, -infinity, [0.5, 3.0 * distance]),
+    (-distance, -1e8, []),
+  )
+
+  options = Options { breaks }
+  rule = from_density(
+    x => box(x, 0.0, 0.25) + box(x, start, 0.0101 * distance),
+    low,
+    infinity,
+    1,
+    options,
+  )
+  expect rule.total_weight.is_near(2.0, 2e-9)
+}
+
+test "a finite range shows any peak that's a thousandth of it wide" (place: u16) {
+  start = F64(place) / 65700.0
+  options = Options { breaks: each([], [0.9]) }
+  rule = from_density(x => 1.0 + box(x, start, 1e-3), 0.0, 1.0, 1, options)
+  expect rule.total_weight.is_near(2.0, 2e-9)
+}
