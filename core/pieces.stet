@@ -54,15 +54,19 @@ const first_tip = 1e-9
 // Splitting a tip makes it this many times shorter.
 pub const tip_shrinkage = 16.0
 
-// This is a share of the ray's length.
-const widest_panel = 1.0 / 16.0
+// A panel's points are up to 4.75% of its width apart. So to see the peaks that README.md promises,
+// it can span this share of its ray's length, and this share of its distance from 0.
+const widest_of_ray = 1.0 / 24.0
+const widest_of_distance = 1.0 / 5.0
 
 // Returns the first spans between two edges. They shrink toward both, to find weight at any scale.
 pub fn spans_between(low: F64, high: F64) -> List<Span> {
   length = high / 2.0 - low / 2.0
   [Ray { edge: low, direction: 1.0 }, Ray { edge: high, direction: -1.0 }].flat_map(ray => {
     tip = min(max(first_tip * min(length, 1.0), ray.closest()), length)
-    [Span.tip(ray, tip)] + panels(ray, tip, length, near => min(near, widest_panel * length))
+    [Span.tip(ray, tip)] + panels(ray, tip, length, near => {
+      min(near, min(widest_of_ray * length, widest_of_distance * ray.at(near).abs()))
+    })
   })
 }
 
@@ -72,7 +76,7 @@ pub fn spans_beyond<E>(ray: Ray, density: fn(F64) -> F64 fails E) -> List<Span> 
   var spans: List<Span> = [:tip(ray, tip)]
   reach = scan(ray, tip, density) else return spans
 
-  spans.append(panels(ray, tip, reach.distance * scan_ratio, near => near / 4.0))
+  spans.append(panels(ray, tip, reach.distance * scan_ratio, near => widest_of_distance * near))
   if reach.tail is some(start) { spans.push(:tail(ray, start)) }
   spans
 }

@@ -68,7 +68,8 @@ fn box(x: F64, start: F64, width: F64) -> F64 {
 
 test "a far break doesn't hide a peak that's found without it" {
   options = Options { breaks: each([], [1e8]) }
-  rule = from_density(x => (-x).exp() + box(x, 1500.0, 16.0), 0.0, infinity, 1, options)
+  (start, width) = each((1500.0, 16.0), (1.0002.powi(366), 0.010867))
+  rule = from_density(x => (-x).exp() + box(x, start, width), 0.0, infinity, 1, options)
   expect rule.total_weight.is_near(2.0, 1e-9)
 }
 
