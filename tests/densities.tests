@@ -174,3 +174,10 @@ test "the degree is true at any tolerance, however early the splits run out" {
     }
   }
 }
+
+test "a density of timestamps may have a jump" {
+  // An hour in milliseconds, which is twice as busy after its first 20 minutes.
+  start = 1.7e12
+  rule = from_density(x => if x < start + 1.2e6 { 1.0 } else { 2.0 }, start, start + 3.6e6, 5)
+  expect rule.outcome == :as_requested and rule.mean(x => x - start).is_near(2.04e6, 1e-2)
+}
