@@ -4,7 +4,7 @@
 import math
 import ./frame { Frame }
 import ./jacobi { Point }
-import ./moments { Moment, Target, moments_of }
+import ./moments { Moment, Target, blur, moments_of }
 import ./pieces { Piece, Ray, Span, spans_between, spans_beyond, tip_shrinkage }
 import ./problem { Problem }
 import ./rule { Request }
@@ -184,7 +184,14 @@ fn Survey.curable_error(self, piece: Piece, degree: Size) -> F64 {
     if error <= largest { continue }
 
     share = rounding_noise * F64(k + 1)
-    noise = Moment { power: share * moment.magnitude, chebyshev: share * fine[0].magnitude }
+
+    // Far from 0, the points' places are rounded too. That may use half of what's forgiven for it.
+    forgiven = blur(fine, @target.frame, k)
+    noise = Moment {
+      power: share * moment.magnitude + forgiven.power / 2.0,
+      chebyshev: share * fine[0].magnitude + forgiven.chebyshev / 2.0,
+    }
+
     if error >= @target.misfit(k, noise, Moment {}) { largest = error }
   }
 

@@ -66,6 +66,15 @@ pub fn Target.up_to(self, degree: Size) -> Target {
 // is forgiven up to this share of the data's radius. Beyond it, rounding has broken the rule.
 const coarsest_grain = 1e-6
 
+// Returns how far the moment of this degree is allowed to move when its points are rounded to F64s.
+pub fn blur(moments: [Moment], frame: Frame, degree: Size) -> Moment {
+  require degree < moments.size
+
+  shift = F64(degree) * min(frame.grain(), coarsest_grain)
+  slope = if degree == 0 { 0.0 } else { moments[degree - 1].magnitude }
+  Moment { power: shift * slope, chebyshev: 2.0 * shift * moments[0].magnitude }
+}
+
 // Returns the difference between two moments of this degree, as a multiple of the error that's
 // allowed. It's infinite if they can't be compared, and never NaN.
 pub fn Target.misfit(self, degree: Size, a: Moment, b: Moment) -> F64 {
@@ -76,10 +85,9 @@ pub fn Target.misfit(self, degree: Size, a: Moment, b: Moment) -> F64 {
   magnitude = @moments[degree].magnitude
   if magnitude < F64.smallest_normal() { return F64.infinity() }
 
-  shift = F64(degree) * min(@frame.grain(), coarsest_grain)
-  slope = if degree == 0 { 0.0 } else { @moments[degree - 1].magnitude }
-  power = (a.power - b.power).abs() / (@tolerance * magnitude + shift * slope)
-  chebyshev = (a.chebyshev - b.chebyshev).abs() / (@tolerance + 2.0 * shift)
+  forgiven = blur(@moments, @frame, degree)
+  power = (a.power - b.power).abs() / (@tolerance * magnitude + forgiven.power)
+  chebyshev = (a.chebyshev - b.chebyshev).abs() / (@tolerance + forgiven.chebyshev)
   if power.is_nan() or chebyshev.is_nan() { F64.infinity() } else { max(power, chebyshev) }
 }
 
