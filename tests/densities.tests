@@ -202,3 +202,14 @@ test "moving a density far from 0 only moves its rule, and takes no more splits"
   blur = 1e-9 + 4.0 * F64.epsilon() * offset.abs()
   expect_near(moved.nodes.map(x => x - offset) + moved.weights, plain.nodes + plain.weights, blur)
 }
+
+test "a jump that the splits don't pin down isn't passed as verified" {
+  options = Options { max_splits: 16 }
+  expect from_density(
+    x => if x < 157.0 / 307.0 { 3.0 } else { 1.0 },
+    0.0,
+    1.0,
+    1,
+    options,
+  ) fails :not_integrable
+}
