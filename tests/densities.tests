@@ -213,3 +213,20 @@ test "a jump that the splits don't pin down isn't passed as verified" {
     options,
   ) fails :not_integrable
 }
+
+test "a rule meets its tolerance wherever a jump is, and whenever the splits run out" (place: u8) {
+  jump = (F64(place) + 1.0) / 307.0
+  for max_splits in 10..=30 {
+    rule = from_density(x => if x < jump { 3.0 } else { 1.0 }, 0.0, 1.0, 1, Options {
+      max_splits,
+    }) catch :not_integrable {
+      expect max_splits < 30
+      continue
+    }
+
+    for k in 0..=rule.degree {
+      wanted = (2.0 * jump.powi(k + 1) + 1.0) / F64(k + 1)
+      expect (rule.integral(x => x.powi(k)) / wanted).is_near(1.0, 1e-9)
+    }
+  }
+}
