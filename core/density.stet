@@ -224,7 +224,20 @@ fn Survey.doubtful(self, pieces: [Piece]) -> List<Bool> {
   errors.map(error => not is_done and error > error_goal / F64(pieces.size))
 }
 
+// Returns the degree that could be reported if splitting stopped now. A piece that misses the goal
+// all by itself may hold a jump, and be much farther off than its opinions say.
+fn Survey.trusted_degree(self, pieces: [Piece]) -> Size? {
+  var degree = try @settled_degree(pieces, _ => true)
+  for piece in pieces {
+    while piece.span.can_split() and @curable_error(piece, degree) > error_goal {
+      degree = try Size.of(degree - 1)
+    }
+  }
+
+  degree
+}
+
 fn Survey.conclude(self, pieces: [Piece]) -> (Sample, Target) {
-  degree = @settled_degree(pieces, _ => true) else fail Problem.not_integrable
+  degree = @trusted_degree(pieces) else fail Problem.not_integrable
   (Sample.of_points(pieces.flat_map(piece => piece.fine)), @target.up_to(degree))
 }
