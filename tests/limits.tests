@@ -80,3 +80,16 @@ test "a strict tolerance doesn't cost a smooth density its nodes" {
     expect (rule.mean(x => x.powi(k)) / F64(k + 1).gamma()).is_near(1.0, 1e-12)
   }
 }
+
+test "asking a density with a noisy tail for too many nodes still gives a rule" {
+  // Far out, 1 - tanh(x) is mostly rounding, so its high moments never settle.
+  (count, options) = (each(2, 10), Options { max_splits: 2000 })
+  rule = from_density(
+    x => if x < 0.7 { 0.0 } else { 1.0 - x.tanh() },
+    0.0,
+    F64.infinity(),
+    count,
+    options,
+  )
+  expect rule.nodes.size >= 2
+}
