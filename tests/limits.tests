@@ -93,3 +93,31 @@ test "asking a density with a noisy tail for too many nodes still gives a rule" 
   )
   expect rule.nodes.size >= 2
 }
+
+// Each of these subtracts from 1, so that its tail is mostly rounding.
+type Survival = logistic | gumbel | frechet
+
+fn Survival.at(self, x: F64) -> F64 {
+  match self {
+    :logistic => 1.0 - x.tanh()
+    :gumbel => 1.0 - (-((-x).exp())).exp()
+    :frechet => 1.0 - (-(x.powi(-9))).exp()
+  }
+}
+
+test "moments that never settle don't cost a density the rules that it could have had" {
+  (survival, start) = (each(Survival.all), each(0.0, 0.1, 0.7, 1.3))
+  (ends, max_splits) = (each(Ends.neither, Ends.low), each(150, 500))
+  limited = climb(ends, count => {
+    options = Options { ends, max_splits }
+    from_density(
+      x => if x < start { 0.0 } else { survival.at(x) },
+      0.0,
+      F64.infinity(),
+      count,
+      options,
+    )
+  })
+
+  expect limited.all(rule => rule.outcome == :limited_by_density)
+}
