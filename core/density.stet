@@ -58,7 +58,7 @@ pub fn settle<E>(
 
     // Until some weight is found, it may be anywhere that's left.
     var doubtful = if survey is some(found) {
-      found.doubtful(pieces)
+      found.doubtful(pieces, splits_left)
     } else {
       pieces.map(piece => piece.span.can_split())
     }
@@ -213,10 +213,22 @@ fn Survey.settled_degree(self, pieces: [Piece], is_chosen: fn(Piece) -> Bool) ->
   Size.of((totals.find_where(total => total > 1.0) else totals.size) - 1)
 }
 
+// A round of splits is cheap if what's left would pay for this many like it.
+const rounds_in_reserve = 100
+
 // Marks the pieces that should be split.
-fn Survey.doubtful(self, pieces: [Piece]) -> List<Bool> {
+fn Survey.doubtful(self, pieces: [Piece], splits_left: Int) -> List<Bool> {
   // No work is spent on a moment that's spoiled by pieces that can't be improved.
   degree = @settled_degree(pieces, piece => not piece.span.can_split()) else 0
+  marks = @doubtful_up_to(degree, pieces)
+  if marks.count(is_marked => is_marked) <= splits_left / rounds_in_reserve { return marks }
+
+  // A high moment may never settle, as in a noisy tail, so the lower ones get their splits first.
+  next = @trusted_degree(pieces).map(trusted => trusted + 1) else 0
+  if next < degree { @doubtful_up_to(next, pieces) } else { marks }
+}
+
+fn Survey.doubtful_up_to(self, degree: Size, pieces: [Piece]) -> List<Bool> {
   errors =
     pieces.map(piece => if piece.span.can_split() { @curable_error(piece, degree) } else { 0.0 })
 
