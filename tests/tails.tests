@@ -216,3 +216,11 @@ test "a cutoff that looks like an overflow needs a break" {
 }
 
 fn cut_by_a_factor(x: F64) -> F64 { F64(Int(x < 1.0)) * x.exp() }
+
+test "a mean that barely converges is only claimed if enough of its tail was seen" {
+  // About 1e-8 of this mean lies beyond where the density underflows.
+  tolerance = each(1e-9, 3e-9, 1e-8, 1e-6)
+  rule = from_density(x => x.pow(-2.05), 1.0, infinity, 1, Options { tolerance })
+  expect rule.degree == Int(tolerance == 1e-6)
+  expect rule.degree == 0 or (rule.nodes[0] / 21.0).is_near(1.0, tolerance)
+}
