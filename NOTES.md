@@ -1,16 +1,7 @@
 # Notes
 
 ## Open questions about the spec
-- **Should weights add up to 1, or to the input's total weight?** The spec speaks of averages, so they add up to 1. A rule also keeps the total, for those who want an integral.
-- **Where are the fixed endpoints?** Nodes have to stay within the data's range, so they're that range's own ends. A caller can't fix a node anywhere else.
-- **How close is "verified"?** The spec gives no tolerance. It's one part in 10^9, and the caller can choose another.
-- **What if even the smallest rule fails?** It's returned with degree 0 and labeled, as for a Cauchy density, which has no mean. If not even its weights are right, the call fails.
-- **Is "the largest rule that passed" the largest in this call, or that any smaller count would give?** It's this call's. A density is integrated for the count that's asked for, so the two may differ at a tolerance near rounding, or when `max_splits` is barely enough.
-- **Should a 0 be believed short of a finite end?** It is, since it can't be told from a real cutoff. So 1 / (1 + x²) from 0 to the largest F64, where x² overflows halfway, gets a mean of 226 and not 452, with no warning. Likewise (1 − exp(−x)) / x^1.5 rounds to 0 below 1e-16, which costs 7e-9 of its weight. Doubting such zeros would limit or refuse some densities that really end.
-- **How far should the search toward infinity go?** It ends 10^12 times farther out than the last weight, or at a NaN that follows a 0, and weight beyond that is lost with no warning. Any other bad value on the way fails the call, so Planck's law by wavelength is refused unless it's written with `expm1`. A longer search would lose less and refuse more.
-- **Should a pole that's almost 1 / x be refused at any tolerance?** Its weight within 1e-300 of 0 is guessed. So at a tolerance of 0.01, −1 / (x ln x) gets a rule, though its integral is infinite.
-- **Should a grid have to meet its rules' tolerance?** It isn't checked. With 300 inputs at degree 5, the mean of a constant is off by about 3e-9. A check would refuse such grids.
-- **Should an input that's constant but for rounding count as constant in a grid?** It's used whole, so each input such as [0.3, 0.1 + 0.2] doubles the points.
+None.
 
 ## Rules that must always hold
 1. My model is never run outside my data's range, or twice at one value: a rule's nodes strictly increase within that range, and a grid's points are distinct and within their inputs' ranges.
@@ -22,6 +13,19 @@
 7. Input that makes no sense is refused, and never turned into a rule.
 
 ## Other rules
+### Decided by the owner
+- **Weights add up to 1,** since the spec speaks of averages. A rule also keeps the total, for those who want an integral.
+- **Fixed endpoints are the range's own ends.** A caller can't fix a node anywhere else.
+- **"Verified" means to one part in 10^9,** unless the caller chooses another tolerance.
+- **If even the smallest rule fails, it's returned with degree 0 and labeled,** as for a Cauchy density, which has no mean. If not even its weights are right, the call fails.
+- **"The largest rule that passed" is the largest in this call.** A density is integrated for the count that's asked for, so a smaller count may give a larger rule at a tolerance near rounding, or when `max_splits` is barely enough.
+- **A 0 short of a finite end is believed,** since it can't be told from a real cutoff. So 1 / (1 + x²) from 0 to the largest F64, where x² overflows halfway, gets a mean of 226 and not 452, with no warning. Likewise (1 − exp(−x)) / x^1.5 rounds to 0 below 1e-16, which costs 7e-9 of its weight.
+- **The search toward infinity ends 10^12 times farther out than the last weight,** or at a NaN that follows a 0, and weight beyond that is lost with no warning. Any other bad value on the way fails the call, so Planck's law by wavelength is refused unless it's written with `expm1`.
+- **A pole that's almost 1 / x needn't be refused.** Its weight within 1e-300 of 0 is guessed. So at a tolerance of 0.01, −1 / (x ln x) gets a rule, though its integral is infinite.
+- **A grid isn't checked against its rules' tolerance.** With 300 inputs at degree 5, the mean of a constant is off by about 3e-9.
+- **An input that's constant but for rounding is used whole in a grid,** so each input such as [0.3, 0.1 + 0.2] doubles the points.
+
+### The rest
 - A value whose weight is 0, or too small a share of the total for an F64, isn't part of the sample or of its range.
 - `total_weight` is infinite if a sample's weights add up to more than an F64 holds. The rule is unharmed.
 - A whole sample of n values reports degree 2n − 1, though it's exact for any, and a grid accepts it at any degree.
