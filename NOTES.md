@@ -1,16 +1,18 @@
 # Notes
 
 ## Open questions about the spec
-None.
+- **Should one band that can't be weighed fail the whole call?** It does, since not even degree 0 would be true there. So a cut far out in a tail whose formula is mostly rounding can get `:not_integrable`, where the uncut density gets a rule.
+- **What if a density has weight between two cuts that have no F64 between them,** such as 0.3 and 0.1 + 0.2? That band's node would have to lie on a cut, so the call fails with `:nothing_verified`. Leaving the band out would break rule 8.
 
 ## Rules that must always hold
 1. My model is never run outside my data's range, or twice at one value: a rule's nodes strictly increase within that range, and a grid's points are distinct and within their inputs' ranges.
 2. Every weight of a one-dimensional rule is positive.
 3. I never get more nodes than I asked for, or than my sample has distinct values.
-4. The degree that I'm told is true: up to it, the rule or grid averages polynomials as my data does.
-5. If I get fewer nodes than I asked for, the rule says why, and it's the largest that passed verification.
+4. The degree that I'm told is true: up to it, the rule or grid averages a model as my data does, even if it's a different polynomial in each band.
+5. If I get fewer nodes than I asked for, the rule says why, and each band's is the largest that passed verification.
 6. An endpoint that I fix is a node, exactly.
 7. Input that makes no sense is refused, and never turned into a rule.
+8. No node strays from its band, and no band with weight goes without one. A node is only on a cut if it's a fixed end, or stands for the sample's values that are.
 
 ## Other rules
 ### Decided by the owner
@@ -33,9 +35,16 @@ None.
 - A density may be infinite at its ends, at 0 and at its breaks. Away from those, a value that's negative or not finite fails the call, except for a NaN that follows a 0 on the way to infinity, which ends the range.
 - A density that drops to 0 on the way to infinity is taken to go on unseen if it had faded to 1e-30 of its peak or was underflowing, or if it drops in mid-slope and later turns NaN. A moment that depends on that tail is unknown, so the rule is limited or refused. A break at the drop makes it a true cutoff.
 - A density whose own integral is infinite, or doesn't settle within `max_splits`, is refused. So is a `count` above `max_splits`.
-- Within about 1e-10 of an end, a break or 0, a density is probed at each halving of the distance, down to 1e-300 or to 4e-15 of that place's size. A detail there is found if it's 4 times higher or lower than the trend. A probe that's negative or not finite only ends the probing.
+- Within about 1e-10 of an end, a break or 0, a density is probed at each halving of the distance, down to 1e-300 or to 4e-15 of that place's size. A detail there is found if it's 4 times higher or lower than the trend.
+- Such a probe that's negative or not finite fails the call if the weight that close is over a billionth of its band's, and over the tolerance. That weight is what closer probes find, plus the distance times the density just outside the probes, so a pole whose formula breaks down all the way in is still forgiven.
 - Breaks may come in any order, and those outside the range are ignored.
+- A band's edges are the nearest cuts, or the range's ends. The values on a cut have that cut as both edges.
+- A whole band of n values reports degree 2n − 1, as a whole sample does.
+- A count that's too small for two or more bands gets `:too_few_for_bands`, with how many are needed, even if it's 0 or less. With one band it gets `:too_few_nodes`.
+- Each of a density's bands is integrated as a range of its own, with all of `max_splits`. So a cut is like an end: the density may be infinite there, and a 0 short of it is believed.
+- A density's band counts as having no weight if its share is under 2e-308, where an F64 starts to lose digits. A band whose nodes' weights would underflow is limited by rounding.
+- A cut at a density's own end makes no band. If that end is fixed, its node stands for the band beside it.
 - A grid is refused if one of its rules doesn't reach its degree.
-- A grid is the full product of its rules when that takes no more points than the sparse one.
-- A grid of degree 0 or 1 is one point, at the inputs' means, even if they have fixed ends. But at any degree, an input whose smaller rules are broken by rounding is used whole.
-- A fixed end that's far beyond an input's weight is left out of the grid's smaller rules, where its rounding would spoil the degree. That input's largest rule in the grid still has it.
+- A grid has a part for each combination of its inputs' bands. Each part is the full product of those bands' rules when that takes no more points than the sparse one.
+- A grid of degree 0 or 1 has one point for each combination of bands, at their means, even if they have fixed ends. But at any degree, a band whose smaller rules are broken by rounding is used whole.
+- A fixed end that's far beyond its band's weight is left out of the grid's smaller rules, where its rounding would spoil the degree. That band's largest rule in the grid still has it.
