@@ -36,7 +36,7 @@
 - A density that drops to 0 on the way to infinity is taken to go on unseen if it had faded to 1e-30 of its peak or was underflowing, or if it drops in mid-slope and later turns NaN. A moment that depends on that tail is unknown, so the rule is limited or refused. A break at the drop makes it a true cutoff.
 - A density whose own integral is infinite, or doesn't settle within `max_splits`, is refused. So is a `count` above `max_splits`.
 - Within about 1e-10 of an end, a break or 0, a density is probed at each halving of the distance, down to 1e-300 or to 4e-15 of that place's size. A detail there is found if it's 4 times higher or lower than the trend.
-- Such a probe that's negative or not finite fails the call if the weight that close is over a billionth of its band's, and over the tolerance. That weight is what closer probes find, plus the distance times the density just outside the probes, so a pole whose formula breaks down all the way in is still forgiven.
+- Such a probe that's negative or not finite fails the call if the weight that close is over 1e-8 of its band's, and over the tolerance. That weight is the distance times the density just outside the probes, plus what closer probes find that's right on the trend or 4 times its size. So a pole whose formula breaks down all the way in is forgiven.
 - Breaks may come in any order, and those outside the range are ignored.
 - A band's edges are the nearest cuts, or the range's ends. The values on a cut have that cut as both edges.
 - A whole band of n values reports degree 2n − 1, as a whole sample does.

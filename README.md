@@ -97,5 +97,5 @@ All of the arithmetic is, against textbook rules, closed forms and exact sums:
 - The moments that verification compares, how much error it allows, and its comparison of running totals.
 - Building the rules that are checked, and so that ordinary data gets the rule that was asked for.
 - That asking for fewer nodes wouldn't get you a larger rule than a limited one. Each count integrates a density differently, so there it might, at a tolerance near rounding or when `max_splits` is barely enough.
-- That a density is integrated accurately, is only evaluated within its range, and is refused if it's seen to be negative or infinite. Within about 1e-10 of an end, a break or 0, where sound formulas break down, such a value may be ignored.
+- That a density is integrated accurately, is only evaluated within its range, and is refused if it's seen to be negative or infinite. Sound formulas break down within about 1e-10 of an end, a break or 0. So such a value may be ignored there, but only if the weight that's seen as close is under about 1e-8 of the whole, or under your tolerance. The rise of a pole isn't seen where its formula is bad all the way in.
 - That a grid reaches its degree. That follows from its one-dimensional rules, and isn't checked again at run time. Its negative weights cost digits as the inputs grow: 40 inputs at degree 7 are tested to about 3e-9.

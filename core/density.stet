@@ -55,6 +55,7 @@ pub fn settle<E>(
   var pieces = sample_all(spans, density), splits_left = max_splits
   loop {
     survey = Survey.of(pieces, request)
+    check_flaws(pieces, survey?.total else 0.0, request.tolerance)
 
     // Until some weight is found, it may be anywhere that's left.
     var doubtful = if survey is some(found) {
@@ -72,6 +73,17 @@ pub fn settle<E>(
 
     splits_left -= splits
     pieces = split_marked(pieces, doubtful, density)
+  }
+}
+
+// A flaw is forgiven if no more than this share of the weight lies as close to the edge, however
+// strict the tolerance is. A steep pole whose formula breaks down at 1e-16 comes to nearly this.
+const forgiven_share = 1e-8
+
+fn check_flaws(pieces: [Piece], total: F64, tolerance: F64) {
+  for piece in pieces {
+    flaw = piece.flaw else continue
+    if flaw.weight > max(forgiven_share, tolerance) * total { fail Problem.bad_density(flaw.at) }
   }
 }
 

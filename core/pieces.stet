@@ -28,7 +28,12 @@ pub type Span =
 
 // `fine` stands for the density over the span, and `rough` is a second opinion. Their weights are
 // positive, and haven't been scaled to add up to 1.
-pub data Piece { span: Span, fine: List<Point>, rough: List<Point> }
+pub data Piece { span: Span, fine: List<Point>, rough: List<Point>, flaw: Flaw? = none }
+
+// The outermost of a tip's probes that was negative or not finite, and about how much weight lies
+// that close to the edge. A sound formula can break down there, as sin(x)^2 / x^2 does, so it's the
+// weight that decides whether the density is refused.
+pub data Flaw { at: F64, weight: F64 }
 
 // A panel's fine points are a Gaussian rule on each half. The rough ones include its ends and its
 // middle, or a jump just beside one of those would be hidden from both.
@@ -171,20 +176,19 @@ pub fn Span.split(self) -> List<Span>? {
 pub fn Span.can_split(self) -> Bool { @split() is not none }
 
 pub fn Span.sample<E>(self, density: fn(F64) -> F64 fails E) -> Piece {
-  (fine, rough) = match self {
-    :tip(ray, far) => tip_points(ray, far, density)
-    :panel(ray, near, far) => (
-      panel_points(fine_rule, ray, near, far, density),
-      panel_points(rough_rule, ray, near, far, density),
-    )
-    :tail(ray, near) => ([], [tail_point(ray, near, density)])
+  var piece = match self {
+    :tip(ray, far) => tip_piece(ray, far, density)
+    :panel(ray, near, far) => Piece {
+      span: self,
+      fine: panel_points(fine_rule, ray, near, far, density),
+      rough: panel_points(rough_rule, ray, near, far, density),
+    }
+    :tail(ray, near) => Piece { span: self, fine: [], rough: [tail_point(ray, near, density)] }
   }
 
-  Piece {
-    span: self,
-    fine: fine.filter(point => point.weight > 0.0),
-    rough: rough.filter(point => point.weight > 0.0),
-  }
+  piece.fine.retain(point => point.weight > 0.0)
+  piece.rough.retain(point => point.weight > 0.0)
+  piece
 }
 
 fn panel_points<E>(
@@ -205,11 +209,7 @@ fn panel_points<E>(
 
 // A tip is never sampled at the edge. The density is taken to follow a power of the distance there,
 // which is how weight is found closer to the edge than any F64 is.
-fn tip_points<E>(
-  ray: Ray,
-  far: F64,
-  density: fn(F64) -> F64 fails E,
-) -> (List<Point>, List<Point>) {
+fn tip_piece<E>(ray: Ray, far: F64, density: fn(F64) -> F64 fails E) -> Piece {
   outer = height(ray, far, density)
   middle = height(ray, far / 2.0, density)
   inner = height(ray, far / 4.0, density)
@@ -218,46 +218,79 @@ fn tip_points<E>(
   (order, second_order) = (1.0 + (outer / middle).log2(), 1.0 + (middle / inner).log2())
   if not is_integrable(order) or not is_integrable(second_order) {
     // All of this is a guess, so there's no second opinion to cancel it.
-    weight = far * max(outer, max(middle, inner)) + stray_weight(ray, far, _ => 0.0, density)
-    return ([Point { at: ray.at(far / 2.0), weight }], [])
+    (stray, flaw) = probe_tip(ray, far, outer, _ => 0.0, density)
+    guess = Point { at: ray.at(far / 2.0), weight: far * max(outer, max(middle, inner)) + stray }
+    return Piece { span: :tip(ray, far), fine: [guess], rough: [], flaw }
   }
 
   // The rough points have their weight at the tip's two ends, so that its width counts as an error.
   // So does any weight that the power doesn't account for.
   rough_weight = far * outer / (second_order + 1.0)
-  stray = stray_weight(ray, far, distance => far * outer * (distance / far).pow(order), density)
-  (
-    [Point { at: ray.at(far * order / (order + 1.0)), weight: far * outer / order }],
-    [
+  (stray, flaw) =
+    probe_tip(ray, far, outer, distance => far * outer * (distance / far).pow(order), density)
+
+  Piece {
+    span: :tip(ray, far),
+    fine: [Point { at: ray.at(far * order / (order + 1.0)), weight: far * outer / order }],
+    rough: [
       Point { at: ray.edge, weight: rough_weight / second_order + stray },
       Point { at: ray.at(far), weight: rough_weight },
     ],
-  )
+    flaw,
+  }
 }
 
 // Close to an edge, rounding alone can put a formula such as 1 / (exp(x) - 1) off by a factor of 2.
 const stray_factor = 4.0
 
-// Probes a tip all the way to its edge, and returns about how much weight is there that wasn't
-// expected, or is missing. `expected` gives the density times the distance.
-fn stray_weight<E>(
+// Probes a tip all the way to its edge. Returns about how much weight is there that wasn't
+// expected, or is missing, short of any flaw. `outer` is the density at `far`, and `expected` gives
+// the density times the distance.
+fn probe_tip<E>(
   ray: Ray,
   far: F64,
+  outer: F64,
   expected: fn(F64) -> F64,
   density: fn(F64) -> F64 fails E,
-) -> F64 {
+) -> (F64, Flaw?) {
   var stray = 0.0, distance = far / 8.0
   while distance >= ray.closest() {
-    // A sound formula can break down this close, as sin(x)^2 / x^2 does, and then says no more.
     value = density(ray.at(distance))
-    if not is_weight(value) { break }
+    if not is_weight(value) {
+      // Going by `expected`, and not `outer`, would refuse x^0.3 / (exp(x) - 1), whose pole has
+      // 1e-5 of its weight where the formula is infinite.
+      weight = outer * distance + weight_past_flaw(ray, distance, expected, density)
+      return (stray, Flaw { at: ray.at(distance), weight })
+    }
 
     (found, wanted) = (value * distance, expected(distance))
     if max(found, wanted) > stray_factor * min(found, wanted) { stray += (found - wanted).abs() }
     distance /= 2.0
   }
 
-  stray
+  (stray, none)
+}
+
+// Returns the weight from a flaw inward that a formula's breaking down doesn't explain, since it's
+// right back on the trend or is far above it.
+fn weight_past_flaw<E>(
+  ray: Ray,
+  far: F64,
+  expected: fn(F64) -> F64,
+  density: fn(F64) -> F64 fails E,
+) -> F64 {
+  var positive = 0.0, negative = 0.0, found = 0.0, distance = far
+  while distance >= ray.closest() {
+    found = density(ray.at(distance)) * distance
+    wanted = expected(distance)
+    is_real = found.is_near(wanted, 1e-6 * wanted) or found.abs() > stray_factor * wanted
+    if is_real and is_weight(found) { positive += found }
+    if is_real and is_weight(-found) { negative -= found }
+    distance /= 2.0
+  }
+
+  // Negative weight that goes on to the last probe is a rounding error, divided by the distance.
+  if found > -F64.epsilon() * negative { positive + negative } else { positive }
 }
 
 // A generous guess at the weight in a tail. It's only ever a second opinion, so a moment that

@@ -122,6 +122,29 @@ test "one bad answer is enough to refuse a density, unless it's right beside an 
   }
 }
 
+test "one bad answer right beside an edge is enough, if that's where the weight is" {
+  (life, high) = (each(1e-12, 1e-30), each(1.0, F64.infinity()))
+
+  // A ten-millionth of the weight is closer than `near`.
+  (near, far) = (1e-7 * life, 2e-10)
+  var calls = 0
+  _ = from_density(x => {
+    calls += Int(near < x < far)
+    (-x / life).exp()
+  }, 0.0, high, 2)
+
+  // The first calls are the probes, which is where a bad answer is easiest to overlook.
+  bad = each(-1e-300, F64.infinity())
+  for call in List.filled_by(12, k => 1 + 3 * k) + List.filled_by(8, k => calls * (k + 1) / 8) {
+    var left = call
+    expect from_density(x => {
+      if not (near < x < far) { return (-x / life).exp() }
+      left -= 1
+      if left == 0 { bad } else { (-x / life).exp() }
+    }, 0.0, high, 2) fails :bad_density(_)
+  }
+}
+
 test "a density is only evaluated inside its range, and never at 0 or at a break" {
   (low, high) = each((-1.0, 2.0), (0.5, 2.0), (-F64.infinity(), 2.0), (-1.0, F64.infinity()))
   options = Options { breaks: [1.5, 1.0] }

@@ -61,6 +61,63 @@ test "a sound formula may break down very close to an edge" {
   expect_exact(parabola, 3, k => 6.0 * 0.2.pow(k) / (k + 2.0) / (k + 3.0))
 }
 
+test "a sound formula may break down beside an edge in any units" {
+  unit = each(1e-3, 1e-12, 1e-30)
+  bose = from_density(x => (x / unit).sqrt() / ((x / unit).exp() - 1.0), 0.0, 50.0 * unit, 3)
+  expect (bose.total_weight / unit).is_near(1.5.gamma() * 2.612375348685488, 1e-9)
+  planck = from_density(x => (x / unit).powi(3) / ((x / unit).exp() - 1.0), 0.0, infinity, 3)
+  expect (planck.total_weight / unit).is_near(pi.powi(4) / 15.0, 1e-9)
+}
+
+test "a pole's formula may underflow where it still has weight" {
+  // This is NaN below 1e-162, which is where 2% of the weight is.
+  rule = from_density(x => x.pow(-0.99) * (x * x / (x * x)), 0.0, 1.0, 3)
+  expect_exact(rule, 3, k => 0.01 / (k + 0.01))
+}
+
+test "a pole's formula may turn to noise where it still has weight" {
+  power = each(-1.5, -1.7)
+  noisy = from_density(x => (x.exp() - 1.0 - 0.5 * x) * x.pow(power), 0.0, 1.0, 3)
+  exact = from_density(x => (x.expm1() - 0.5 * x) * x.pow(power), 0.0, 1.0, 3)
+  expect (noisy.total_weight / exact.total_weight).is_near(1.0, 1e-9)
+}
+
+test "picosecond lifetimes are refused if they're negative or not finite" {
+  (bad, high) = (each(-1.0, infinity, F64.nan()), each(1.0, infinity))
+  (start, end) = each((1e-12, 4e-12), (1e-11, 2e-10), (0.0, 1e-19))
+
+  // Half of the lifetimes may be milliseconds.
+  slow = each(0.0, 1e-9)
+  _ = from_density(x => {
+    if start <= x <= end { bad } else { (-x / 1e-12).exp() + slow * (-x / 1e-3).exp() }
+  }, 0.0, high, 3) catch :bad_density(x) {
+    expect start <= x <= end
+    return
+  }
+
+  panic("it wasn't refused")
+}
+
+test "a pole is refused if it's negative where it has weight" {
+  expect from_density(
+    x => if 1e-20 < x < 4e-20 { -1.0 } else { x.pow(-0.9) },
+    0.0,
+    1.0,
+    3,
+  ) fails :bad_density(_)
+}
+
+test "negative weight beside an edge is refused, unless it's only rounding" {
+  detail = each(Detail.spike, Detail.bump, Detail.box)
+  expect from_density(x => 1.0 - detail.at(x, 1e-12), 0.0, 1.0, 3) fails :bad_density(_)
+
+  // The parabola is -2e-18 for any x below 7e-18, and is too noisy for 1e-9 at the last power.
+  (power, tolerance) = each((0.5, 1e-9), (1.0, 1e-9), (1.2, 1e-9), (1.5, 1e-6))
+  rule =
+    from_density(x => (0.01 - (x - 0.1).powi(2)) / x.pow(power), 0.0, 0.2, 3, Options { tolerance })
+  expect (rule.mean(x => x) / (0.2 * (2.0 - power) / (4.0 - power))).is_near(1.0, tolerance)
+}
+
 // Has a weight of 1.
 fn box(x: F64, start: F64, width: F64) -> F64 {
   if start < x < start + width { 1.0 / width } else { 0.0 }
