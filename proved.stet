@@ -1,8 +1,8 @@
 // A function that takes a closure is only proved for the closures that the package gives it. So
 // this gives `from_density` one about which nothing is known, to stand for any of a user's.
 
+import ./core/band { Request, is_largest_verified }
 import ./core/density { first_spans, settle }
-import ./core/rule { Request, is_largest_verified }
 import ./quadrature { Options, Rule, is_density_request, is_request }
 
 pub type DensityFailure {}
@@ -22,10 +22,10 @@ pub fn from_any_density(low: F64, high: F64, count: Int, options: Options) -> Ru
   // integrated, and no larger rule would have. The other half of the tolerance is the
   // integration's.
   claim if succeeds {
-    request = Request { count, ends: options.ends, low, high, tolerance: options.tolerance }
+    request = Request.uncut(count, options.ends, low, high, options.tolerance)
     last settle returned (sample, target)
       and target.tolerance == options.tolerance / 2.0
-      and is_largest_verified(result, sample, target, request)
+      and is_largest_verified(result.bands[0], sample, target, request)
   }
 
   quadrature.from_density(x => AnyDensity.at(x), low, high, count, options)

@@ -3,20 +3,22 @@
 
 pub module
 
+import ./core/band { Request, frame_of, is_largest_verified, largest_rule }
 import ./core/density { first_spans, settle }
 import ./core/ends
 import ./core/grid { is_in_range }
 import ./core/moments { Target }
 import ./core/problem
-import ./core/rule { Request, frame_of, is_largest_verified, points_of }
+import ./core/rule { points_of }
 import ./core/sample {
   Sample, first_appearances, has_value, is_sample, is_significant, is_support,
   no_more_than_distinct,
 }
 
+pub type Band = band.Band
 pub type Ends = ends.Ends
 pub type Grid = grid.Grid
-pub type Outcome = rule.Outcome
+pub type Outcome = band.Outcome
 pub type Problem = problem.Problem
 pub type Rule = rule.Rule
 
@@ -92,8 +94,8 @@ pub fn from_weighted_sample(
         identical(points_of(result), sample.points)
       } else {
         target = Target.new(sample.points, frame_of(sample), ends.degree(count), tolerance)
-        request = Request { count, ends, low: sample.low(), high: sample.high(), tolerance }
-        is_largest_verified(result, sample, target, request)
+        request = Request.uncut(count, ends, sample.low(), sample.high(), tolerance)
+        is_largest_verified(result.bands[0], sample, target, request)
       }
   }
 
@@ -151,10 +153,11 @@ pub fn from_density<E>(
   if options.ends.fixes_high and not high.is_finite() { fail Problem.infinite_end }
   if options.breaks.find_where(x => x.is_nan()) is some(at) { fail Problem.bad_break(at) }
 
-  request = Request { count, ends: options.ends, low, high, tolerance: options.tolerance }
+  request = Request.uncut(count, options.ends, low, high, options.tolerance)
   spans = first_spans(density, low, high, options.breaks)
   (sample, target) = settle(density, spans, request, options.max_splits)
-  rule.largest_rule(sample, target, request)
+  only = largest_rule(sample, target, request)
+  rule.join([only], request.edges, options.ends, options.tolerance, sample.total_weight)
 }
 
 // Returns a grid for independent inputs, with one coordinate for each rule, that's right for every

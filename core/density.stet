@@ -2,13 +2,13 @@
 // two opinions agree.
 
 import math
+import ./band { Request }
 import ./frame { Frame }
 import ./jacobi { Point }
 import ./moments { Moment, Target, blur, moments_of }
 import ./pieces { Piece, Ray, Span, spans_between, spans_beyond, tip_shrinkage }
 import ./problem { Problem }
-import ./rule { Request }
-import ./sample { Sample, median }
+import ./sample { Sample, median, shares }
 
 // Pieces are split until their errors add up to this share of what's allowed. The margin is for a
 // jump, where the two opinions can be closer to each other than to the truth.
@@ -143,10 +143,6 @@ fn Survey.of(pieces: [Piece], request: Request) -> Survey? {
   (degree, tolerance) = (request.ends.degree(request.count), request.tolerance / 2.0)
   target = Target.new(shares(points, total), frame_around(pieces, request), degree, tolerance)
   Survey { total, target }
-}
-
-fn shares(points: [Point], total: F64) -> List<Point> {
-  points.map(point => Point { ..point, weight: point.weight / total })
 }
 
 // Returns a frame that holds the fixed ends, and each point that has weight.

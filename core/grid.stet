@@ -1,10 +1,11 @@
 // Smolyak's sparse grids: signed sums of small product rules, which reach a total degree with far
 // fewer points than the product of the full rules has.
 
+import ./band { frame_of }
 import ./ends { Ends }
 import ./frame { Frame }
 import ./jacobi { Point }
-import ./rule { Rule, frame_of, rule_for_sample }
+import ./rule { Rule, rule_for_sample }
 import ./sample { Sample }
 
 // Each point has a coordinate for each input, and no point is listed twice. The weights add up to

@@ -261,6 +261,10 @@ pub fn Sample.is_interlaced_by(self, nodes: [Point]) -> Bool {
   true
 }
 
+pub fn shares(points: [Point], total: F64) -> List<Point> {
+  points.map(point => Point { ..point, weight: point.weight / total })
+}
+
 // Returns the first place by which half of the weight has been passed. The points are in order.
 pub fn median(points: [Point]) -> F64 {
   require points.size > 0

@@ -1,0 +1,315 @@
+// One band of a rule, and the search for the largest one that passes verification.
+
+import ./ends { Ends, pin }
+import ./frame { Frame }
+import ./jacobi { Point, Step, gaussian_points }
+import ./moments { Target }
+import ./orthogonal { recurrence }
+import ./problem { Problem }
+import ./sample { Sample, median, shares }
+
+// Why a rule, or one of its bands, has the size that it has.
+pub type Outcome =
+  // It has as many nodes as were asked for.
+  | as_requested
+  // The sample has no more distinct values than that. They're the nodes, so every average is exact.
+  | whole_sample
+  // Rounding broke each larger rule.
+  | limited_by_rounding
+  // The density's higher moments are infinite, or couldn't be computed to the tolerance.
+  | limited_by_density
+
+// `low` and `high` are the band's edges, and `ends` says which of them are fixed. It has `count` of
+// the rule's nodes, whose weights add up to `share`, and was verified on polynomials up to
+// `degree`.
+pub type Band {
+  pub readonly low: F64,
+  pub readonly high: F64,
+  pub readonly share: F64,
+  pub readonly count: Size,
+  pub readonly degree: Size,
+  pub readonly outcome: Outcome,
+  pub readonly ends: Ends,
+  internal readonly points: List<Point>,
+}
+  claim @count > 0 and @points.size == @count
+  claim every k in 1..@points.size { @points[k - 1].at < @points[k].at }
+  claim every point in @points { point.at.is_finite() and @low <= point.at <= @high }
+  claim every point in @points { point.weight.is_finite() and point.weight > 0.0 }
+  claim if @ends.fixes_low { @points[0].at == @low }
+  claim if @ends.fixes_high { @points[@count - 1].at == @high }
+  claim match @outcome {
+    :whole_sample => @degree == gaussian_degree(@count, :neither)
+    :as_requested => @degree == gaussian_degree(@count, @ends)
+    :limited_by_rounding | :limited_by_density => @degree == gaussian_degree(@count, @ends)
+      or (@degree == 0 and @count == if @ends is :both { 2 } else { 1 })
+  }
+
+pub spec fn gaussian_degree(size: Int, ends: Ends) -> Int {
+  match ends {
+    :neither => 2 * size - 1
+    :low | :high => 2 * size - 2
+    :both => 2 * size - 3
+  }
+}
+
+// True if the band is the one that was asked for and has no more nodes, and its label is truthful.
+pub spec fn answers(band: Band, request: Request) -> Bool {
+  full_degree = gaussian_degree(request.count, request.ends)
+  (band.low, band.high, band.ends) == (request.edges.low, request.edges.high, request.ends)
+    and identical(band.share, request.share)
+    and (every point in band.points { request.low <= point.at <= request.high })
+    and band.count <= request.count
+    and match band.outcome {
+      :as_requested => band.count == request.count and band.degree == full_degree
+      // That these are all of the sample's values is claimed where those are known.
+      :whole_sample =>
+        band.points[0].at == request.low and band.points[band.count - 1].at == request.high
+      :limited_by_rounding | :limited_by_density => band.degree < full_degree
+    }
+}
+
+pub data Edges { low: F64, high: F64 }
+
+// The band that's wanted: how many nodes, in what range, and which of its ends are among them. That
+// range stops short of an edge that no node may lie on.
+pub data Request {
+  count: Size,
+  ends: Ends,
+  low: F64,
+  high: F64,
+  tolerance: F64,
+  edges: Edges,
+  share: F64,
+}
+
+pub fn Request.uncut(count: Size, ends: Ends, low: F64, high: F64, tolerance: F64) -> Request {
+  Request { count, ends, low, high, tolerance, edges: Edges { low, high }, share: 1.0 }
+}
+
+// Returns the largest rule that reproduces the sample's own moments.
+pub fn band_for_sample(sample: Sample, request: Request) -> Band {
+  require request.count >= request.ends.fewest_nodes()
+  claim succeeds or fails Problem.nothing_verified
+  claim if succeeds {
+    answers(result, request)
+      and result.outcome is :as_requested | :limited_by_rounding
+      and is_largest_verified(result, sample, target_of(sample, request), request)
+  }
+
+  largest_rule(sample, target_of(sample, request), request)
+}
+
+pub fn target_of(sample: Sample, request: Request) -> Target {
+  Target.new(sample.points, frame_of(sample), request.ends.degree(request.count), request.tolerance)
+}
+
+pub fn frame_of(sample: Sample) -> Frame {
+  Frame.new(sample.low(), median(sample.points), sample.high())
+}
+
+// Returns the band that has a node for each of a sample's points.
+pub fn whole_band(points: [Point], request: Request) -> Band {
+  // As a `proved require`, this would make every importer prove much of the package again.
+  require is_well_formed(points, points.size, request)
+
+  Band {
+    low: request.edges.low,
+    high: request.edges.high,
+    share: request.share,
+    count: points.size,
+    degree: 2 * points.size - 1,
+    outcome: :whole_sample,
+    ends: request.ends,
+    points,
+  }
+}
+
+// Returns the largest rule that meets the target, with no more nodes than were requested.
+pub fn largest_rule(sample: Sample, target: Target, request: Request) -> Band {
+  require request.count >= request.ends.fewest_nodes()
+  claim succeeds or fails Problem.nothing_verified
+  claim if succeeds {
+    answers(result, request) and result.outcome is not :whole_sample
+  }
+
+  // The density is only blamed if the target has too few moments for any better rule, and rounding
+  // only if it has enough for one.
+  claim if succeeds and result.outcome is not :as_requested {
+    (result.outcome is :limited_by_rounding)
+      == any size in request.ends.fewest_nodes()..request.count + 1 {
+        result.degree < gaussian_degree(size, request.ends) <= target.degree()
+      }
+  }
+
+  claim if succeeds {
+    is_largest_verified(result, sample, target, request)
+  } else {
+    every size in 0..request.count + 1 { not would_pass(size, sample, target, request) }
+  }
+
+  Request { count, ends, edges, share, .. } = request
+  attempts = attempts_up_to(target.degree(), count, ends)
+  (best_size, best_degree) = attempts[0]
+  polynomials = Polynomials.new(sample, target.frame, Request { ..request, count: best_size })
+  for tried, (size, degree) in attempts {
+    invariant every k in 0..tried {
+      (larger, needed) = attempts[k]
+      if needed == gaussian_degree(larger, ends) { not would_pass(larger, sample, target, request) }
+    }
+
+    points = polynomials.candidate(size) else continue
+    if not is_well_formed(points, size, request) { continue }
+    if not is_verified(points, share, degree, sample, target) { continue }
+
+    prove every larger in 0..count + 1 {
+      if would_pass(larger, sample, target, request) { gaussian_degree(larger, ends) <= degree }
+    }
+
+    return Band {
+      low: edges.low,
+      high: edges.high,
+      share,
+      count: size,
+      degree,
+      outcome: if degree < best_degree {
+        :limited_by_rounding
+      } else if degree < ends.degree(count) {
+        :limited_by_density
+      } else {
+        :as_requested
+      },
+      ends,
+      points,
+    }
+  }
+
+  fail Problem.nothing_verified
+}
+
+// The points' weights are the ones that the caller gets, and add up to `share`. They're judged
+// against the band's own weight, so that a rare band is as accurate as a common one.
+fn is_verified(points: [Point], share: F64, degree: Size, sample: Sample, target: Target) -> Bool {
+  within_band = shares(points, share)
+  target.is_met(within_band, degree) and sample.is_interlaced_by(within_band)
+}
+
+// True if the band's own nodes and weights pass verification, and no better rule would have.
+pub spec fn is_largest_verified(
+  band: Band,
+  sample: Sample,
+  target: Target,
+  request: Request,
+) -> Bool {
+  opaque
+
+  is_verified(band.points, band.share, band.degree, sample, target)
+    and every size in 0..request.count + 1 {
+      if would_pass(size, sample, target, request) {
+        size <= band.count and gaussian_degree(size, request.ends) <= band.degree
+      }
+    }
+}
+
+// True if the rule of this size can be built, and passes verification at its full degree.
+pub spec fn would_pass(size: Int, sample: Sample, target: Target, request: Request) -> Bool {
+  degree = gaussian_degree(size, request.ends)
+  if not (request.ends.fewest_nodes() <= size <= request.count) or degree > target.degree() {
+    return false
+  }
+
+  attempts = attempts_up_to(target.degree(), request.count, request.ends)
+  (best_size, _) = attempts.first() else return false
+  polynomials = Polynomials.new(sample, target.frame, Request { ..request, count: best_size })
+  polynomials.candidate(size) is some(points)
+    and is_well_formed(points, size, request)
+    and is_verified(points, request.share, degree, sample, target)
+}
+
+// Lists each size with the degree that it has to reach, best first. The last resort is only right
+// for a constant, and is for data whose mean doesn't exist or is too far from any F64.
+fn attempts_up_to(max_degree: Size, count: Size, ends: Ends) -> List<(Size, Size)> {
+  require count >= ends.fewest_nodes()
+  claim result.size > 0
+  claim every (size, degree) in result {
+    ends.fewest_nodes() <= size <= count
+      and (degree == gaussian_degree(size, ends) or (degree == 0 and size == ends.fewest_nodes()))
+  }
+
+  claim every (_, degree) in result { degree <= max_degree }
+  claim every j in 0..result.size {
+    every i in 0..j { result[i].1 >= result[j].1 }
+  }
+
+  claim every size in ends.fewest_nodes()..count + 1 {
+    if gaussian_degree(size, ends) <= max_degree {
+      any attempt in result {
+        attempt.0 == size and attempt.1 == gaussian_degree(size, ends)
+      }
+    }
+  }
+
+  var attempts = List<(Size, Size)>()
+  for size in reverse ends.fewest_nodes()..count + 1 {
+    invariant every (_, degree) in attempts { degree >= gaussian_degree(size, ends) }
+
+    if ends.degree(size) <= max_degree { attempts.push((size, ends.degree(size))) }
+  }
+
+  attempts.push((ends.fewest_nodes(), 0))
+  attempts
+}
+
+// The recurrence that all sizes of rule are taken from.
+//
+// Weight that lies exactly on a fixed end is kept out of it, and is added to that node afterward.
+// The rule is the same, but a free node can no longer settle on that end, which would leave `pin`
+// dividing by rounding error.
+type Polynomials { steps: List<Step>, frame: Frame, request: Request, on_low: F64, on_high: F64 }
+
+fn Polynomials.new(sample: Sample, frame: Frame, request: Request) -> Polynomials {
+  points = sample.points[..]
+  start = Int(request.ends.fixes_low and sample.low() == request.low)
+  end = points.size - Int(request.ends.fixes_high and sample.high() == request.high)
+  Polynomials {
+    steps: recurrence(frame.unit_points(points[start..end]), request.count),
+    frame,
+    request,
+    on_low: points[..start].sum(point => point.weight),
+    on_high: points[end..].sum(point => point.weight),
+  }
+}
+
+// Returns the rule of this size, which hasn't been verified.
+fn Polynomials.candidate(self, size: Size) -> List<Point>? {
+  Request { ends, low, high, .. } = @request
+  steps = try pin(@steps, ends, size, @frame.to_unit(low), @frame.to_unit(high))
+  var points = try gaussian_points(steps)
+
+  // A node that has settled on the sample's last value can be rounded to just past it. It's moved
+  // back before the rule is verified, so that this can't hide a larger error.
+  for edit point in points { point.at = @frame.from_unit(point.at).clamp(low, high) }
+
+  last = points.size - 1
+  if ends.fixes_low {
+    points[0] = Point { at: low, weight: points[0].weight + @on_low }
+  }
+
+  if ends.fixes_high {
+    points[last] = Point { at: high, weight: points[last].weight + @on_high }
+  }
+
+  for edit point in points { point.weight *= @request.share }
+  points
+}
+
+fn is_well_formed(points: [Point], size: Size, request: Request) -> Bool {
+  Request { ends, low, high, .. } = request
+  if points.size != size or size == 0 { return false }
+  if ends.fixes_low and points[0].at != low { return false }
+  if ends.fixes_high and points[size - 1].at != high { return false }
+  if not points.all(point => point.at.is_finite() and point.weight.is_finite()) { return false }
+
+  points.all(point => low <= point.at <= high and point.weight > 0.0)
+    and every k in 1..size { points[k - 1].at < points[k].at }
+}
