@@ -17,6 +17,16 @@ pub fn Ends.fewest_nodes(self) -> Int { max(1, @count()) }
 // Returns the degree of a rule of `size` nodes. Each fixed node costs one.
 pub fn Ends.degree(self, size: Int) -> Int { 2 * size - 1 - @count() }
 
+// Returns the ends that are fixed in the band at this position, of a rule that has so many bands.
+internal fn Ends.of_band(self, position: Int, bands: Int) -> Ends {
+  match (@fixes_low and position == 0, @fixes_high and position == bands - 1) {
+    (false, false) => :neither
+    (true, false) => :low
+    (false, true) => :high
+    (true, true) => :both
+  }
+}
+
 // Returns the matrix of `size` rows that has the fixed ends among its eigenvalues, and differs from
 // `steps` only in its last row (Golub, 1973). Returns none if there are too few steps.
 pub fn pin(steps: [Step], ends: Ends, size: Int, low: F64, high: F64) -> List<Step>? {
