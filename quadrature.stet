@@ -4,6 +4,7 @@
 pub module
 
 import ./core/band { Request, frame_of, is_largest_verified, largest_rule }
+import ./core/cuts { Cuts }
 import ./core/density { first_spans, settle }
 import ./core/ends
 import ./core/grid { is_in_range }
@@ -32,6 +33,8 @@ pub data Options {
   // For a density: how often its range may be subdivided, at about 100 evaluations each. One that's
   // noisy would otherwise be subdivided forever.
   max_splits: Int = 100_000,
+  // Places where the model may jump or kink. Each band between them gets a rule of its own.
+  cuts: List<F64> = [],
 }
 
 // Returns the Gaussian rule of `count` nodes for values that all count the same.
@@ -107,9 +110,10 @@ pub fn from_weighted_sample(
   }
 
   check_request(count, options)
+  cuts = Cuts.new(options.cuts)
   sample = Sample.new(values, weights)
   proof no_more_than_distinct(sample.points, values)
-  rule.rule_for_sample(sample, count, options.ends, options.tolerance)
+  rule.rule_for_sample(sample, cuts, count, options.ends, options.tolerance)
 }
 
 // True if the rule's range is that of the values that have weight, it has no more nodes than there
@@ -197,6 +201,7 @@ internal spec fn is_density_request(low: F64, high: F64, count: Int, options: Op
 }
 
 fn check_request(count: Int, options: Options) {
-  if count < options.ends.fewest_nodes() { fail Problem.too_few_nodes }
+  // With cuts, the count is judged once the bands are known, so as to say how many are needed.
+  if options.cuts.is_empty() and count < options.ends.fewest_nodes() { fail Problem.too_few_nodes }
   if not (0.0 < options.tolerance < 1.0) { fail Problem.bad_tolerance }
 }

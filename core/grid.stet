@@ -1,11 +1,11 @@
 // Smolyak's sparse grids: signed sums of small product rules, which reach a total degree with far
 // fewer points than the product of the full rules has.
 
-import ./band { frame_of }
+import ./band { Request, band_for_sample, frame_of }
 import ./ends { Ends }
 import ./frame { Frame }
 import ./jacobi { Point }
-import ./rule { Rule, rule_for_sample }
+import ./rule { Rule }
 import ./sample { Sample }
 
 // Each point has a coordinate for each input, and no point is listed twice. The weights add up to
@@ -127,9 +127,12 @@ fn smaller_rule(sample: Sample, degree: Int, ends: Ends, tolerance: F64) -> List
   }
 
   count = (degree + ends.count()) / 2 + 1
-  built = rule_for_sample(sample, count, ends, tolerance) catch :nothing_verified { return none }
+  if count >= sample.points.size { return none }
+
+  request = Request.uncut(count, ends, sample.low(), sample.high(), tolerance)
+  built = band_for_sample(sample, request) catch :nothing_verified { return none }
   if built.outcome is not :as_requested { return none }
-  List.filled_by(count, k => Point { at: built.nodes[k], weight: built.weights[k] })
+  built.points
 }
 
 // This costs the grid three digits.

@@ -16,6 +16,7 @@ pub type Problem =
   | no_inputs
   | bad_degree
   | rule_too_small(Int)
+  | bad_cut(Int)
   // This holds the number of nodes that are needed.
   | too_few_for_bands(Int)
 
@@ -39,6 +40,7 @@ Problem is Shown {
       :no_inputs => "a grid needs at least one rule"
       :bad_degree => "a grid's degree can't be negative"
       :rule_too_small(at) => "rule {at} wasn't verified to the grid's degree"
+      :bad_cut(at) => "cut {at} isn't a number"
       :too_few_for_bands(needed) => "{needed} nodes are needed, one for each band that has weight"
     }
   }

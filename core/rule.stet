@@ -4,10 +4,12 @@ import ./band {
   Band, Edges, Outcome, Request, band_for_sample, gaussian_degree, is_largest_verified, target_of,
   whole_band,
 }
+import ./cuts { Cuts, Run }
 import ./ends { Ends }
 import ./jacobi { Point }
 import ./problem { Problem }
 import ./sample { Sample }
+import ./sharing { share_nodes }
 
 // The weights add up to 1, and each band was verified on polynomials up to `degree`, or is whole.
 // `low` and `high` are the data's range, and `total_weight` is the sum of the sample's weights, or
@@ -97,9 +99,7 @@ fn joint_outcome(bands: [Band]) -> Outcome {
   if bands.all(band => band.outcome is :whole_sample) { :whole_sample } else { :as_requested }
 }
 
-pub fn rule_for_sample(sample: Sample, count: Int, ends: Ends, tolerance: F64) -> Rule {
-  require count >= ends.fewest_nodes()
-
+pub fn rule_for_sample(sample: Sample, cuts: Cuts, count: Int, ends: Ends, tolerance: F64) -> Rule {
   // As a `proved require`, this would make every importer prove much of the package again.
   require sample.low().is_finite() and sample.high().is_finite()
 
@@ -123,13 +123,33 @@ pub fn rule_for_sample(sample: Sample, count: Int, ends: Ends, tolerance: F64) -
     is_largest_verified(result.bands[0], sample, target_of(sample, request), request)
   }
 
-  request =
-    Request.uncut(min(count, sample.points.size), ends, sample.low(), sample.high(), tolerance)
-  only = if sample.points.size <= count {
-    whole_band(sample.points, request)
-  } else {
-    band_for_sample(sample, request)
+  runs = cuts.divide_sample(sample)
+  counts = share_nodes(runs.map(run => run.end - run.start), count, ends)
+  var bands = List<Band>()
+  for k, run in runs {
+    bands.push(band_for_run(sample, run, counts[k], ends.of_band(k, runs.size), tolerance))
   }
 
-  join([only], request.edges, ends, tolerance, sample.total_weight)
+  range = Edges { low: sample.low(), high: sample.high() }
+  join(bands, range, ends, tolerance, sample.total_weight)
+}
+
+// The nodes stay between the run's own least and greatest values, which keeps them off the cuts.
+fn band_for_run(sample: Sample, run: Run, count: Size, ends: Ends, tolerance: F64) -> Band {
+  points = sample.points[run.start..run.end]
+  (low, high) = (points[0].at, points[points.size - 1].at)
+  request = Request { count, ends, low, high, tolerance, edges: run.edges, share: 1.0 }
+  if points.size == sample.points.size { return band_for_points(points, sample, request) }
+
+  own = Sample.of_points(points)
+  band_for_points(points, own, Request { ..request, share: own.total_weight })
+}
+
+// `own` has the same points, with weights that add up to 1.
+fn band_for_points(points: [Point], own: Sample, request: Request) -> Band {
+  if points.size <= request.count {
+    whole_band(points, request)
+  } else {
+    band_for_sample(own, request)
+  }
 }

@@ -1,7 +1,7 @@
 // What every rule has to satisfy, written from the spec and with none of the package's code.
 
 import math
-import quadrature { Rule }
+import quadrature { Outcome, Rule }
 import random
 
 pub fn expect_well_formed(rule: Rule, low: F64, high: F64) {
@@ -49,6 +49,34 @@ pub fn expect_interlacing(rule: Rule, values: [F64], weights: [F64]) {
     up_to = weighted_mean(values, weights, x => if x <= node + blur { 1.0 } else { 0.0 })
     expect rule.weights[..k].sum() <= up_to + 1e-9 and below <= rule.weights[..k + 1].sum() + 1e-9
   }
+}
+
+// Returns whether no cut lies between two places, or on just one of them.
+pub fn share_a_band(a: F64, b: F64, cuts: [F64]) -> Bool {
+  cuts.all(cut => (a < cut) == (b < cut) and (a > cut) == (b > cut))
+}
+
+// Returns x^k in the band that has `place`, and 0 in the others.
+pub fn power_beside(place: F64, cuts: [F64], x: F64, k: Int) -> F64 {
+  if share_a_band(x, place, cuts) { x.powi(k) } else { 0.0 }
+}
+
+// Checks that the bands account for the rule's nodes, weights, degree and outcome.
+pub fn expect_bands_add_up(rule: Rule) {
+  var start = 0
+  for band in rule.bands {
+    end = start + band.count
+    expect end > start and rule.nodes[start..end].all(node => band.low <= node <= band.high)
+    expect (rule.weights[start..end].sum() / band.share).is_near(1.0, rule.tolerance)
+    start = end
+  }
+
+  expect start == rule.nodes.size
+  degrees = rule.bands.filter(band => band.outcome != :whole_sample).map(band => band.degree)
+  expect rule.degree == (degrees.min() else (2 * rule.nodes.size - 1))
+  worst_first = [Outcome.limited_by_density, :limited_by_rounding, :as_requested, :whole_sample]
+  expect worst_first.first_where(outcome => rule.bands.any(band => band.outcome == outcome))
+    == rule.outcome
 }
 
 pub fn ones(size: Size) -> List<F64> { List.filled(size, 1.0) }
