@@ -1,7 +1,7 @@
 // Smolyak's sparse grids: signed sums of small product rules, which reach a total degree with far
 // fewer points than the product of the full rules has.
 
-import ./band { Request, band_for_sample, frame_of }
+import ./band { Band, Request, band_for_sample, frame_of }
 import ./ends { Ends }
 import ./frame { Frame }
 import ./jacobi { Point }
@@ -33,18 +33,27 @@ pub fn Grid.mean<E>(self, model: fn([F64]) -> F64 fails E) -> F64 fails E {
   mean
 }
 
-// Each rule has to reach the degree.
+// Each rule has to reach the degree. The model may be a different polynomial in each combination of
+// the inputs' bands, so each gets a grid of its own.
 pub fn combine(rules: [Rule], degree: Int) -> Grid {
   claim succeeds and result.degree == degree
   claim succeeds and every point in result.points { is_in_range(point, rules) }
 
-  ladders = rules.map(rule => ladder(rule, degree))
-  sums = smolyak_sum(ladders, degree / 2) else full_product(ladders)
-  prove every bits, _ in sums { is_key(bits) and is_in_range(bits.map(F64.from_bits), rules) } by {
-    decodes_in_range(bits, ladders, rules)
+  ladders = rules.map(rule => rule.bands.map(band => ladder(band, degree, rule.tolerance)))
+  band_counts = rules.map(rule => rule.bands.size)
+  var picks = List.filled(rules.size, 0)
+  var sums = sums_for_bands(ladders, picks, degree)
+  while advance(edit picks, band_counts, Int.max_value()) {
+    for bits, weight in sums_for_bands(ladders, picks, degree) { sums[bits] = weight }
   }
 
   grid_of(sums, degree)
+}
+
+// `ladders` has one for each band of each input, and `picks` chooses each input's band.
+fn sums_for_bands(ladders: [List<Ladder>], picks: [Int], degree: Int) -> Sums {
+  picked = List.filled_by(ladders.size, k => ladders[k][picks[k]])
+  smolyak_sum(picked, degree / 2) else full_product(picked)
 }
 
 // Leaves out the points whose weights have canceled.
@@ -77,8 +86,9 @@ fn grid_of(sums: Sums, degree: Int) -> Grid {
   Grid { points, weights, degree }
 }
 
-// One input's rules, from smallest to largest. The one at level k reaches degree 2k + 1 or the
-// grid's degree, and the last always reaches the grid's.
+// One band's rules, from smallest to largest. The one at level k reaches degree 2k + 1 or the
+// grid's degree, and the last always reaches the grid's. Each one's weights add up to the band's
+// share.
 type Ladder = List<List<Point>>
 
 spec fn stays_within(rungs: [List<Point>], low: F64, high: F64) -> Bool {
@@ -88,20 +98,20 @@ spec fn stays_within(rungs: [List<Point>], low: F64, high: F64) -> Bool {
 }
 
 // The smaller rules are built and verified with the given one as their sample.
-fn ladder(rule: Rule, degree: Int) -> Ladder {
-  claim succeeds and stays_within(result, rule.low, rule.high)
+fn ladder(band: Band, degree: Int, tolerance: F64) -> Ladder {
+  claim succeeds and stays_within(result, band.low, band.high)
 
-  sample = Sample.new(rule.nodes, rule.weights)
+  sample = Sample.of_points(band.points)
   var rungs = List<List<Point>>()
   for level in 0..=degree / 2 {
-    invariant stays_within(rungs, rule.low, rule.high)
+    invariant stays_within(rungs, band.low, band.high)
 
     // Every input that isn't being varied sits at level 0, so that has to be a single node.
-    ends = if level == 0 { Ends.neither } else { rule.ends }
+    ends = if level == 0 { Ends.neither } else { band.ends }
     reach = min(2 * level + 1, degree)
-    var found = smaller_rule(sample, reach, ends, rule.tolerance)
+    var found = smaller_rule(sample, reach, ends, tolerance)
     if reach < degree and found is some(points) and overshoots(points, sample, degree) {
-      found = smaller_rule(sample, reach, :neither, rule.tolerance)
+      found = smaller_rule(sample, reach, :neither, tolerance)
     }
 
     rung = found else {
@@ -112,8 +122,8 @@ fn ladder(rule: Rule, degree: Int) -> Ladder {
     rungs.push(rung)
   }
 
-  share_center(edit rungs, rule)
-  rungs
+  share_center(edit rungs, band, tolerance)
+  rungs.map(rung => rung.map(point => Point { ..point, weight: point.weight * band.share }))
 }
 
 // Returns the smallest rule that reaches the degree, or none if it's no smaller than the sample or
@@ -152,12 +162,14 @@ fn magnitude(points: [Point], frame: Frame, degree: Int) -> F64 {
 // A symmetric input's odd rules all have a node at its mean. Rounding would make those differ, and
 // the model would be run again at each. They're joined if that moves them far less than the
 // tolerance.
-fn share_center(edit rungs: Ladder, rule: Rule) {
-  proved require stays_within(rungs, rule.low, rule.high)
-  claim stays_within(rungs, rule.low, rule.high)
+fn share_center(edit rungs: Ladder, band: Band, tolerance: F64) {
+  proved require stays_within(rungs, band.low, band.high)
+  claim stays_within(rungs, band.low, band.high)
 
   center = rungs[0][0].at
-  blur = rule.mean(x => (x / 2.0 - center / 2.0).abs()) * rule.tolerance / 1000.0
+  spread =
+    band.points.sum(point => point.weight / band.share * (point.at / 2.0 - center / 2.0).abs())
+  blur = spread * tolerance / 1000.0
   for edit rung in rungs {
     for edit point in rung {
       if (point.at - center).abs() <= blur { point.at = center }

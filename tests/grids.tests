@@ -1,7 +1,8 @@
 import quadrature {
   Ends, Grid, Options, from_density, from_sample, from_weighted_sample, sparse_grid,
 }
-import ./checks { Shape, draw, ones, weighted_mean }
+import random
+import ./checks { Shape, draw, ones, power_beside, share_a_band, weighted_mean }
 
 // Lists each way to give `inputs` exponents that add up to at most `degree`.
 fn exponents(inputs: Int, degree: Int) -> List<List<Int>> {
@@ -153,4 +154,65 @@ test "a grid that can't be built is refused" {
   expect sparse_grid([], 1) fails :no_inputs
   expect sparse_grid([large], -1) fails :bad_degree
   expect sparse_grid([large, small], 4) fails :rule_too_small(1)
+}
+
+type CutCount = Int where 0 <= it <= 2
+data CutInput { shape: Shape, length: Length, ends: Ends, cuts: CutCount }
+type CutInputs = List<CutInput> where 1 <= it.size <= 3
+
+test "a grid is right within each combination of bands" (
+  inputs: CutInputs,
+  degree: Degree,
+  seed: u8,
+) {
+  // The uncut inputs are enough to make it sparse.
+  uncut = CutInput { shape: :skewed, length: :thirty, ends: :neither, cuts: 0 }
+  all = inputs + List.filled(4 - inputs.size, uncut)
+  samples = List.filled_by(4, k => draw(all[k].shape, all[k].length.size, k))
+
+  // The second cut is on a value.
+  cuts = List.filled_by(4, k => {
+    copy [samples[k].sum() / F64(samples[k].size), samples[k][0]].first_items(all[k].cuts)
+  })
+
+  rules = List.filled_by(4, k => from_sample(samples[k], 16, Options {
+    ends: all[k].ends,
+    cuts: cuts[k],
+  }))
+
+  grid = sparse_grid(rules, degree)
+  var rng = random.new(seed)
+  monomials = exponents(4, degree)
+  for _ in 0..10 {
+    powers = monomials[rng.below(monomials.size)]
+    places = samples.map(values => values[rng.below(values.size)])
+    var wanted = 1.0, size = 1.0
+    for k, values in samples {
+      terms = values.map(x => power_beside(places[k], cuts[k], x, powers[k]))
+      wanted *= terms.sum() / F64(values.size)
+      size *= terms.sum(term => term.abs()) / F64(values.size)
+    }
+
+    found = grid.mean(point => {
+      is_inside = every k in 0..4 { share_a_band(point[k], places[k], cuts[k]) }
+      if is_inside { monomial(point, powers) } else { 0.0 }
+    })
+
+    expect found.is_near(wanted, 1e-9 * size)
+  }
+}
+
+test "a grid of degree 0 or 1 has a point for each combination of bands, even of whole samples" {
+  options = Options { cuts: [2.5], ends: each(Ends.all) }
+  rule = from_sample([1.0, 2.0, 3.0, 5.0], 4, options)
+  grid = sparse_grid([rule, rule], each(0, 1))
+  expect grid.points == [[1.5, 1.5], [1.5, 4.0], [4.0, 1.5], [4.0, 4.0]]
+  expect grid.weights == [0.25, 0.25, 0.25, 0.25]
+}
+
+test "the values on a cut cost a grid no more than the other inputs' points" {
+  cut = from_sample(List.filled_by(21, k => F64(k)), 4, Options { cuts: [0.0] })
+  even = from_density(_ => 1.0, 0.0, 1.0, 3)
+  expect sparse_grid([cut] + List.filled(5, even), 5).points.size
+    == [5, 6].sum(inputs => sparse_grid(List.filled(inputs, even), 5).points.size)
 }
