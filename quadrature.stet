@@ -3,9 +3,9 @@
 
 pub module
 
-import ./core/band { Request, frame_of, is_largest_verified, largest_rule }
+import ./core/band { Edges, Request, frame_of, is_largest_verified }
 import ./core/cuts { Cuts }
-import ./core/density { first_spans, settle }
+import ./core/density_bands { Integrator }
 import ./core/ends
 import ./core/grid { is_in_range }
 import ./core/moments { Target }
@@ -157,11 +157,12 @@ pub fn from_density<E>(
   if options.ends.fixes_high and not high.is_finite() { fail Problem.infinite_end }
   if options.breaks.find_where(x => x.is_nan()) is some(at) { fail Problem.bad_break(at) }
 
-  request = Request.uncut(count, options.ends, low, high, options.tolerance)
-  spans = first_spans(density, low, high, options.breaks)
-  (sample, target) = settle(density, spans, request, options.max_splits)
-  only = largest_rule(sample, target, request)
-  rule.join([only], request.edges, options.ends, options.tolerance, sample.total_weight)
+  (cuts, range) = (Cuts.new(options.cuts), Edges { low, high })
+  integrator = Integrator { breaks: options.breaks, max_splits: options.max_splits }
+  bands = integrator.with_weight(cuts.divide_range(range), density)
+  requests = cuts.requests_for(bands, range, count, options.ends, options.tolerance)
+  settled = integrator.settle_each(requests, density)
+  rule.rule_for_density(settled, requests, range, options.ends, options.tolerance)
 }
 
 // Returns a grid for independent inputs, with one coordinate for each rule, that's right for every

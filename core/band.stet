@@ -80,11 +80,11 @@ pub data Request {
   high: F64,
   tolerance: F64,
   edges: Edges,
-  share: F64,
+  share: F64 = 1.0,
 }
 
 pub fn Request.uncut(count: Size, ends: Ends, low: F64, high: F64, tolerance: F64) -> Request {
-  Request { count, ends, low, high, tolerance, edges: Edges { low, high }, share: 1.0 }
+  Request { count, ends, low, high, tolerance, edges: Edges { low, high } }
 }
 
 // Returns the largest rule that reproduces the sample's own moments.

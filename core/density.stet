@@ -2,7 +2,7 @@
 // two opinions agree.
 
 import math
-import ./band { Request }
+import ./band { Edges, Request }
 import ./frame { Frame }
 import ./jacobi { Point }
 import ./moments { Moment, Target, blur, moments_of }
@@ -52,6 +52,32 @@ pub fn settle<E>(
 ) -> (Sample, Target) {
   claim if succeeds { identical(result.1.tolerance, request.tolerance / 2.0) }
 
+  (pieces, survey) = refine(density, spans, request, max_splits)
+  if survey is some(found) { return found.conclude(pieces) }
+
+  flaws = pieces.filter_map(piece => piece.flaw)
+  fail if flaws.first() is some(flaw) { Problem.bad_density(flaw.at) } else { Problem.no_weight }
+}
+
+// Returns a band's weight to about 1%.
+pub fn rough_weight<E>(
+  density: fn(F64) -> F64 fails E,
+  spans: [Span],
+  band: Edges,
+  max_splits: Int,
+) -> F64 {
+  request = Request.uncut(1, :neither, band.low, band.high, 0.01)
+  (_, survey) = refine(density, spans, request, max_splits)
+  survey?.total else 0.0
+}
+
+// Splits pieces until none is in doubt, or the splits run out.
+fn refine<E>(
+  density: fn(F64) -> F64 fails E,
+  spans: [Span],
+  request: Request,
+  max_splits: Int,
+) -> (List<Piece>, Survey?) {
   var pieces = sample_all(spans, density), splits_left = max_splits
   loop {
     survey = Survey.of(pieces, request)
@@ -61,15 +87,12 @@ pub fn settle<E>(
     var doubtful = if survey is some(found) {
       found.doubtful(pieces, splits_left)
     } else {
-      pieces.map(piece => piece.span.can_split())
+      pieces.map(piece => piece.can_search())
     }
 
     mark_lagging_tips(edit doubtful, pieces)
     splits = doubtful.count(is_doubtful => is_doubtful)
-    if splits == 0 or splits > splits_left {
-      found = survey else fail Problem.no_weight
-      return found.conclude(pieces)
-    }
+    if splits == 0 or splits > splits_left { return (pieces, survey) }
 
     splits_left -= splits
     pieces = split_marked(pieces, doubtful, density)

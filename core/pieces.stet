@@ -175,6 +175,16 @@ pub fn Span.split(self) -> List<Span>? {
 
 pub fn Span.can_split(self) -> Bool { @split() is not none }
 
+// Returns whether the piece can be split to look for weight, without running into its flaw. A tip
+// is fitted down to a quarter of its length, and only probed from an eighth.
+pub fn Piece.can_search(self) -> Bool {
+  if @span is :tip(ray, far) and @flaw is some(flaw) {
+    if ray.distance_to(flaw.at) > far / tip_shrinkage / 6.0 { return false }
+  }
+
+  @span.can_split()
+}
+
 pub fn Span.sample<E>(self, density: fn(F64) -> F64 fails E) -> Piece {
   var piece = match self {
     :tip(ray, far) => tip_piece(ray, far, density)

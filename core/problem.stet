@@ -19,6 +19,7 @@ pub type Problem =
   | bad_cut(Int)
   // This holds the number of nodes that are needed.
   | too_few_for_bands(Int)
+  | empty_end
 
 Problem is Shown {
   fn text(self) -> Text {
@@ -41,6 +42,7 @@ Problem is Shown {
       :bad_degree => "a grid's degree can't be negative"
       :rule_too_small(at) => "rule {at} wasn't verified to the grid's degree"
       :bad_cut(at) => "cut {at} isn't a number"
+      :empty_end => "a node can't be fixed at an end whose band has no weight"
       :too_few_for_bands(needed) => "{needed} nodes are needed, one for each band that has weight"
     }
   }

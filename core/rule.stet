@@ -1,12 +1,13 @@
 // A one-dimensional rule, which is the rules of its bands side by side.
 
 import ./band {
-  Band, Edges, Outcome, Request, band_for_sample, gaussian_degree, is_largest_verified, target_of,
-  whole_band,
+  Band, Edges, Outcome, Request, band_for_sample, gaussian_degree, is_largest_verified,
+  largest_rule, target_of, whole_band,
 }
 import ./cuts { Cuts, Run }
 import ./ends { Ends }
 import ./jacobi { Point }
+import ./moments { Target }
 import ./problem { Problem }
 import ./sample { Sample }
 import ./sharing { share_nodes }
@@ -138,7 +139,7 @@ pub fn rule_for_sample(sample: Sample, cuts: Cuts, count: Int, ends: Ends, toler
 fn band_for_run(sample: Sample, run: Run, count: Size, ends: Ends, tolerance: F64) -> Band {
   points = sample.points[run.start..run.end]
   (low, high) = (points[0].at, points[points.size - 1].at)
-  request = Request { count, ends, low, high, tolerance, edges: run.edges, share: 1.0 }
+  request = Request { count, ends, low, high, tolerance, edges: run.edges }
   if points.size == sample.points.size { return band_for_points(points, sample, request) }
 
   own = Sample.of_points(points)
@@ -152,4 +153,22 @@ fn band_for_points(points: [Point], own: Sample, request: Request) -> Band {
   } else {
     band_for_sample(own, request)
   }
+}
+
+// `settled` has what was integrated for each request.
+pub fn rule_for_density(
+  settled: [(Sample, Target)],
+  requests: [Request],
+  range: Edges,
+  ends: Ends,
+  tolerance: F64,
+) -> Rule {
+  total = settled.sum(((sample, _)) => sample.total_weight)
+  var bands = List<Band>()
+  for k, (sample, target) in settled {
+    request = Request { ..requests[k], share: sample.total_weight / total }
+    bands.push(largest_rule(sample, target, request))
+  }
+
+  join(bands, range, ends, tolerance, total)
 }
