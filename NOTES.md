@@ -41,7 +41,7 @@
 - A band's edges are the nearest cuts, or the range's ends. The values on a cut have that cut as both edges.
 - A whole band of n values reports degree 2n − 1, as a whole sample does.
 - A count that's too small for two or more bands gets `:too_few_for_bands`, with how many are needed, even if it's 0 or less. With one band it gets `:too_few_nodes`.
-- Each of a density's bands is integrated as a range of its own, with all of `max_splits`. So a cut is like an end: the density may be infinite there, and a 0 short of it is believed.
+- Each of a density's bands is integrated as a range of its own, with all of `max_splits`. So a cut is like an end, and the density may be infinite there. But a cut beyond the last weight on the way to infinity doesn't stop that search, so it doesn't make an overflow's 0 a true cutoff.
 - A density's band counts as having no weight if its share is under 2e-308, where an F64 starts to lose digits. A band whose nodes' weights would underflow is limited by rounding.
 - A cut at a density's own end makes no band. If that end is fixed, its node stands for the band beside it.
 - A grid is refused if one of its rules doesn't reach its degree.

@@ -158,7 +158,7 @@ pub fn from_density<E>(
   if options.breaks.find_where(x => x.is_nan()) is some(at) { fail Problem.bad_break(at) }
 
   (cuts, range) = (Cuts.new(options.cuts), Edges { low, high })
-  integrator = Integrator { breaks: options.breaks, max_splits: options.max_splits }
+  integrator = Integrator.new(range, cuts.places, options.breaks, options.max_splits, density)
   bands = integrator.with_weight(cuts.divide_range(range), density)
   requests = cuts.requests_for(bands, range, count, options.ends, options.tolerance)
   settled = integrator.settle_each(requests, density)

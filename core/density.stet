@@ -14,18 +14,22 @@ import ./sample { Sample, median, shares }
 // jump, where the two opinions can be closer to each other than to the truth.
 const error_goal = 0.01
 
-// Returns the spans to start from. 0 is always an edge, since so many densities are centered there
-// or are infinite there.
+// 0 is always an edge, since so many densities are centered there or are infinite there.
+pub fn edges_within(low: F64, high: F64, breaks: [F64]) -> List<F64> {
+  var edges = [low, high] + (breaks + [0.0]).filter(x => low < x < high)
+  edges.sort()
+  edges.dedup()
+  edges
+}
+
+// Returns the spans to start from.
 pub fn first_spans<E>(
   density: fn(F64) -> F64 fails E,
   low: F64,
   high: F64,
   breaks: [F64],
 ) -> List<Span> {
-  var edges = [low, high] + (breaks + [0.0]).filter(x => low < x < high)
-  edges.sort()
-  edges.dedup()
-
+  edges = edges_within(low, high, breaks)
   var spans = List<Span>()
   for k in 1..edges.size {
     (left, right) = (edges[k - 1], edges[k])

@@ -2,17 +2,46 @@
 // its own weight.
 
 import ./band { Edges, Request }
-import ./density { first_spans, rough_weight, settle }
+import ./density { edges_within, first_spans, rough_weight, settle }
 import ./moments { Target }
-import ./pieces { Span }
+import ./pieces { Ray, Span, farthest_reached }
 import ./problem { Problem }
 import ./sample { Sample }
 
 // Each band has all of `max_splits`, so that a hard one costs the others nothing.
-pub data Integrator { breaks: [F64], max_splits: Int }
+//
+// On the way to infinity, a formula may overflow to 0 or NaN, and only an unbroken search can tell
+// what that means. So the cuts outside `reached`, which the density doesn't get to, don't interrupt
+// it.
+pub type Integrator { range: Edges, reached: Edges, breaks: [F64], max_splits: Int }
+
+pub fn Integrator.new<E>(
+  range: Edges,
+  cuts: [F64],
+  breaks: [F64],
+  max_splits: Int,
+  density: fn(F64) -> F64 fails E,
+) -> Integrator {
+  edges = edges_within(range.low, range.high, breaks)
+  var reached = range
+  if not range.low.is_finite() {
+    reached.low = farthest_reached(Ray { edge: edges[1], direction: -1.0 }, cuts, density)
+  }
+
+  if not range.high.is_finite() {
+    reached.high =
+      farthest_reached(Ray { edge: edges[edges.size - 2], direction: 1.0 }, cuts, density)
+  }
+
+  Integrator { range, reached, breaks, max_splits }
+}
 
 fn Integrator.spans_in<E>(self, band: Edges, density: fn(F64) -> F64 fails E) -> List<Span> {
-  first_spans(density, band.low, band.high, @breaks)
+  if band.high < @reached.low or band.low > @reached.high { return [] }
+
+  low = if band.low < @reached.low { @range.low } else { band.low }
+  high = if band.high > @reached.high { @range.high } else { band.high }
+  first_spans(density, low, high, @breaks)
 }
 
 // Returns the bands that have weight. They have to be known before any is settled, since they

@@ -86,6 +86,28 @@ pub fn spans_beyond<E>(ray: Ray, density: fn(F64) -> F64 fails E) -> List<Span> 
   spans
 }
 
+// Returns the farthest cut along a ray to infinity that the density gets to, or else the ray's
+// edge.
+pub fn farthest_reached<E>(ray: Ray, cuts: [F64], density: fn(F64) -> F64 fails E) -> F64 {
+  var last = ray
+  for edge in cuts.sorted_by(cut => ray.direction * cut) {
+    if not edge.is_finite() or ray.direction * edge <= ray.direction * last.edge { continue }
+    if has_weight_beside(edge, density) or scan_gets_to(edge, last, density) { last.edge = edge }
+  }
+
+  last.edge
+}
+
+fn has_weight_beside<E>(place: F64, density: fn(F64) -> F64 fails E) -> Bool {
+  neighbors = [place.nextafter(-F64.infinity()), place.nextafter(F64.infinity())]
+  neighbors.any(x => x.is_finite() and density(x) > 0.0)
+}
+
+fn scan_gets_to<E>(place: F64, ray: Ray, density: fn(F64) -> F64 fails E) -> Bool {
+  reach = scan(ray, max(first_tip, ray.closest()), density) else return false
+  ray.distance_to(place) <= (reach.tail else (reach.distance * scan_ratio))
+}
+
 // Each probe of a scan is this much farther out than the last.
 const scan_ratio = 1.01
 

@@ -188,3 +188,41 @@ test "a grid keeps one input's cut, and stays sparse" {
   expect_near(means.points.map(x => x[0]) + means.weights, [0.5, 2.0, 1.0 / 3.0, 2.0 / 3.0], 1e-12)
   expect sparse_grid(rules, 6) fails :rule_too_small(0)
 }
+
+test "a cut may be far out, where a formula has died out and then overflowed" {
+  far = each(800.0, 1e200, F64.max_value())
+  options = Options { cuts: [-far, -far / 2.0, 0.0, far] }
+  rule = from_density(
+    x => x.powi(2) * (-x).exp() / (1.0 + (-x).exp()).powi(2),
+    -infinity,
+    infinity,
+    4,
+    options,
+  )
+  expect rule.bands.map(band => (band.low, band.high, band.count))
+    == [(-far / 2.0, 0.0, 2), (0.0, far, 2)]
+  expect rule.outcome == :as_requested and rule.total_weight.is_near(pi * pi / 3.0, 1e-9)
+}
+
+test "a cut beyond an overflow doesn't hide a heavy tail" {
+  // The denominator overflows at about 650,000, and the third moment depends on what's beyond.
+  (side, cut) = (each(1.0, -1.0), each(6.6e5, 1e6, 1e9))
+  (low, high) = if side > 0.0 { (0.0, infinity) } else { (-infinity, 0.0) }
+  options = Options { cuts: [side * cut] }
+  rule = from_density(x => x.abs().powi(49) / (1.0 + x.abs()).powi(53), low, high, 5, options)
+  expect rule.outcome == :limited_by_density and rule.degree < 3
+}
+
+test "weight beyond a gap gets its own band" {
+  across = from_density(x => bell(x) + bell(x - 500.0), -infinity, infinity, 2, Options {
+    cuts: [200.0, 300.0, 900.0],
+  })
+
+  expect_near(across.nodes + across.weights, [0.0, 500.0, 0.5, 0.5], 1e-9)
+
+  // Only the cut shows where this peak is.
+  peak = each(1e8, -1e8)
+  halved =
+    from_density(x => bell(x) + bell(x - peak), -infinity, infinity, 2, Options { cuts: [peak] })
+  expect halved.mean(x => step(x.abs() > 1e8)).is_near(0.25, 1e-8)
+}
