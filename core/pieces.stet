@@ -104,7 +104,11 @@ fn has_weight_beside<E>(place: F64, density: fn(F64) -> F64 fails E) -> Bool {
 }
 
 fn scan_gets_to<E>(place: F64, ray: Ray, density: fn(F64) -> F64 fails E) -> Bool {
-  reach = scan(ray, max(first_tip, ray.closest()), density) else return false
+  // A scan doesn't look inside the first tip, where all of the weight may be.
+  tip = max(first_tip, ray.closest())
+  if ray.distance_to(place) <= tip { return true }
+
+  reach = scan(ray, tip, density) else return false
   ray.distance_to(place) <= (reach.tail else (reach.distance * scan_ratio))
 }
 

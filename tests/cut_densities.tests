@@ -226,3 +226,15 @@ test "weight beyond a gap gets its own band" {
     from_density(x => bell(x) + bell(x - peak), -infinity, infinity, 2, Options { cuts: [peak] })
   expect halved.mean(x => step(x.abs() > 1e8)).is_near(0.25, 1e-8)
 }
+
+test "a cut in a gap divides the weight at any scale" {
+  unit = each(1e-30, 1e-12, 4e-10, 1.0, -1e-12, -1e9)
+  rule = from_density(
+    x => step(0.0 < x / unit < 1.0 or 2.0 < x / unit < 5.0),
+    -infinity,
+    infinity,
+    2,
+    Options { cuts: [1.5 * unit] },
+  )
+  expect rule.mean(x => step(x / unit > 1.5)).is_near(0.75, 1e-9)
+}
