@@ -3,14 +3,13 @@
 
 pub module
 
-import ./core/band { Edges, Request, frame_of, is_largest_verified }
+import ./core/band { Edges }
 import ./core/cuts { Cuts }
 import ./core/density_bands { Integrator }
 import ./core/ends
 import ./core/grid { is_in_range }
-import ./core/moments { Target }
 import ./core/problem
-import ./core/rule { points_of }
+import ./core/rule { keeps_bands_of, nodes_stay_off, points_of, serves_sample, stays_off }
 import ./core/sample {
   Sample, first_appearances, has_value, is_sample, is_significant, is_support,
   no_more_than_distinct,
@@ -56,7 +55,9 @@ pub fn from_sample(values: [F64], count: Int, options: Options = Options {}) -> 
 
   claim if is_request(count, options)
       and values.size > 0
-      and (every x in values { x.is_finite() }) {
+      and (every x in values { x.is_finite() })
+      and (options.cuts.size == 0
+        or count >= band_count(values, List.filled(values.size, 1.0), options.cuts)) {
     succeeds or fails Problem.nothing_verified
   } else {
     fails
@@ -82,24 +83,33 @@ pub fn from_weighted_sample(
     result.answers(count, options.ends) and fits_sample(result, values, weights)
   }
 
-  claim if is_request(count, options) and is_sample(values, weights) {
+  claim if is_request(count, options)
+      and is_sample(values, weights)
+      and (options.cuts.size == 0 or count >= band_count(values, weights, options.cuts)) {
     succeeds or fails Problem.nothing_verified
   } else {
     fails
   }
 
-  // The very nodes and weights that are returned pass verification, against the caller's sample and
-  // at the caller's tolerance, and no larger rule would have.
+  // No node strays from its band, and no band goes without one.
   claim if succeeds {
-    (sample, ends, tolerance) = (Sample.new(values, weights), options.ends, options.tolerance)
-    result.tolerance == tolerance
-      and if result.outcome is :whole_sample {
-        identical(points_of(result), sample.points)
-      } else {
-        target = Target.new(sample.points, frame_of(sample), ends.degree(count), tolerance)
-        request = Request.uncut(count, ends, sample.low(), sample.high(), tolerance)
-        is_largest_verified(result.bands[0], sample, target, request)
-      }
+    places = Sample.new(values, weights).places()
+    is_support(places, values, weights) and keeps_bands_of(result, places, options.cuts)
+  }
+
+  claim if succeeds and options.cuts.size == 0 { result.bands.size == 1 }
+
+  claim if succeeds { result.tolerance == options.tolerance }
+
+  // By the claims of `rule_for_sample`, each band is then verified against the caller's sample and
+  // at the caller's tolerance, and no larger one would have been.
+  claim if succeeds {
+    (sample, cuts) = (Sample.new(values, weights), Cuts.new(options.cuts))
+    identical(result, rule.rule_for_sample(sample, cuts, count, options.ends, options.tolerance))
+  }
+
+  claim if succeeds and result.outcome is :whole_sample {
+    identical(points_of(result), Sample.new(values, weights).points)
   }
 
   // A sample with few enough values always gets its rule.
@@ -113,7 +123,13 @@ pub fn from_weighted_sample(
   cuts = Cuts.new(options.cuts)
   sample = Sample.new(values, weights)
   proof no_more_than_distinct(sample.points, values)
-  rule.rule_for_sample(sample, cuts, count, options.ends, options.tolerance)
+  built = rule.rule_for_sample(sample, cuts, count, options.ends, options.tolerance)
+  prove if built.outcome is :whole_sample { identical(built.nodes, sample.places()) }
+  built
+}
+
+fn band_count(values: [F64], weights: [F64], places: [F64]) -> Int {
+  Cuts.new(places).divide_sample(Sample.new(values, weights)).size
 }
 
 // True if the rule's range is that of the values that have weight, it has no more nodes than there
@@ -131,8 +147,8 @@ spec fn fits_sample(built: Rule, values: [F64], weights: [F64]) -> Bool {
 }
 
 // Returns the Gaussian rule of `count` nodes for a density from `low` to `high`, which may be
-// infinite. Its integral needn't be 1, and it may grow without limit at the ends, at 0 and at the
-// breaks, where it isn't evaluated.
+// infinite. Its integral needn't be 1, and it may grow without limit at the ends, at 0, at the
+// breaks and at the cuts, where it isn't evaluated.
 pub fn from_density<E>(
   density: fn(F64) -> F64 fails E,
   low: F64,
@@ -146,6 +162,8 @@ pub fn from_density<E>(
 
   claim if succeeds { result.low == low and result.high == high }
   claim if succeeds { result.tolerance == options.tolerance }
+  claim if succeeds { stays_off(result, options.cuts) }
+  claim if succeeds and options.cuts.size == 0 { result.bands.size == 1 }
   claim if succeeds {
     is_request(count, options) and is_density_request(low, high, count, options)
   }
@@ -162,7 +180,9 @@ pub fn from_density<E>(
   bands = integrator.with_weight(cuts.divide_range(range), density)
   requests = cuts.requests_for(bands, range, count, options.ends, options.tolerance)
   settled = integrator.settle_each(requests, density)
-  rule.rule_for_density(settled, requests, range, options.ends, options.tolerance)
+  built = rule.rule_for_density(settled, requests, range, options.ends, options.tolerance)
+  proof nodes_stay_off(built, settled, requests, cuts.places)
+  built
 }
 
 // Returns a grid for independent inputs, with one coordinate for each rule, that's right for every
@@ -189,7 +209,9 @@ pub fn sparse_grid(rules: [Rule], degree: Int) -> Grid fails Problem {
 }
 
 internal spec fn is_request(count: Int, options: Options) -> Bool {
-  count >= (if options.ends is :both { 2 } else { 1 }) and 0.0 < options.tolerance < 1.0
+  count >= (if options.ends is :both { 2 } else { 1 })
+    and 0.0 < options.tolerance < 1.0
+    and (every x in options.cuts { not x.is_nan() })
 }
 
 // What a density's request needs beyond that.

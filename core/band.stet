@@ -87,6 +87,11 @@ pub fn Request.uncut(count: Size, ends: Ends, low: F64, high: F64, tolerance: F6
   Request { count, ends, low, high, tolerance, edges: Edges { low, high } }
 }
 
+fn Request.fits_edges(self) -> Bool {
+  (if @ends.fixes_low { @edges.low == @low } else { @edges.low <= @low })
+    and (if @ends.fixes_high { @high == @edges.high } else { @high <= @edges.high })
+}
+
 // Returns the largest rule that reproduces the sample's own moments.
 pub fn band_for_sample(sample: Sample, request: Request) -> Band {
   require request.count >= request.ends.fewest_nodes()
@@ -111,7 +116,7 @@ pub fn frame_of(sample: Sample) -> Frame {
 // Returns the band that has a node for each of a sample's points.
 pub fn whole_band(points: [Point], request: Request) -> Band {
   // As a `proved require`, this would make every importer prove much of the package again.
-  require is_well_formed(points, points.size, request)
+  require is_well_formed(points, points.size, request) and request.fits_edges()
 
   Band {
     low: request.edges.low,
@@ -127,7 +132,7 @@ pub fn whole_band(points: [Point], request: Request) -> Band {
 
 // Returns the largest rule that meets the target, with no more nodes than were requested.
 pub fn largest_rule(sample: Sample, target: Target, request: Request) -> Band {
-  require request.count >= request.ends.fewest_nodes()
+  require request.count >= request.ends.fewest_nodes() and request.fits_edges()
   claim succeeds or fails Problem.nothing_verified
   claim if succeeds {
     answers(result, request) and result.outcome is not :whole_sample

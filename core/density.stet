@@ -16,6 +16,10 @@ const error_goal = 0.01
 
 // 0 is always an edge, since so many densities are centered there or are infinite there.
 pub fn edges_within(low: F64, high: F64, breaks: [F64]) -> List<F64> {
+  claim if low < high {
+    every edge in result { low <= edge <= high }
+  }
+
   var edges = [low, high] + (breaks + [0.0]).filter(x => low < x < high)
   edges.sort()
   edges.dedup()

@@ -22,6 +22,10 @@ pub fn Integrator.new<E>(
   max_splits: Int,
   density: fn(F64) -> F64 fails E,
 ) -> Integrator {
+  claim if cuts.size == 0 and range.low < range.high {
+    succeeds and not result.is_beyond_reach(range)
+  }
+
   edges = edges_within(range.low, range.high, breaks)
   var reached = range
   if not range.low.is_finite() {
@@ -36,8 +40,12 @@ pub fn Integrator.new<E>(
   Integrator { range, reached, breaks, max_splits }
 }
 
+fn Integrator.is_beyond_reach(self, band: Edges) -> Bool {
+  band.high < @reached.low or band.low > @reached.high
+}
+
 fn Integrator.spans_in<E>(self, band: Edges, density: fn(F64) -> F64 fails E) -> List<Span> {
-  if band.high < @reached.low or band.low > @reached.high { return [] }
+  if @is_beyond_reach(band) { return [] }
 
   low = if band.low < @reached.low { @range.low } else { band.low }
   high = if band.high > @reached.high { @range.high } else { band.high }
@@ -51,6 +59,14 @@ pub fn Integrator.with_weight<E>(
   bands: [Edges],
   density: fn(F64) -> F64 fails E,
 ) -> List<Edges> {
+  claim if succeeds {
+    result.size <= bands.size and every kept in result {
+      any band in bands { identical(band, kept) }
+    }
+  }
+
+  claim if bands.size == 1 { succeeds and identical(result, bands) }
+
   if bands.size == 1 { return bands }
 
   weights = bands.map(band => rough_weight(density, @spans_in(band, density), band, @max_splits))
@@ -72,5 +88,13 @@ pub fn Integrator.settle_each<E>(
   requests: [Request],
   density: fn(F64) -> F64 fails E,
 ) -> List<(Sample, Target)> {
+  claim if succeeds {
+    result.size == requests.size and every k, (_, target) in result {
+      identical(target.tolerance, requests[k].tolerance / 2.0)
+    }
+  }
+
+  claim if requests.size > 0 and not @is_beyond_reach(requests[0].edges) { first_spans called }
+
   requests.map(request => settle(density, @spans_in(request.edges, density), request, @max_splits))
 }

@@ -42,18 +42,39 @@ pub fn combine(rules: [Rule], degree: Int) -> Grid {
   ladders = rules.map(rule => rule.bands.map(band => ladder(band, degree, rule.tolerance)))
   band_counts = rules.map(rule => rule.bands.size)
   var picks = List.filled(rules.size, 0)
-  var sums = sums_for_bands(ladders, picks, degree)
+  var sums = sums_for_bands(rules, ladders, picks, degree)
   while advance(edit picks, band_counts, Int.max_value()) {
-    for bits, weight in sums_for_bands(ladders, picks, degree) { sums[bits] = weight }
+    invariant are_in_range(sums, rules)
+
+    for bits, weight in sums_for_bands(rules, ladders, picks, degree) {
+      invariant are_in_range(sums, rules)
+
+      sums[bits] = weight
+    }
   }
 
   grid_of(sums, degree)
 }
 
-// `ladders` has one for each band of each input, and `picks` chooses each input's band.
-fn sums_for_bands(ladders: [List<Ladder>], picks: [Int], degree: Int) -> Sums {
-  picked = List.filled_by(ladders.size, k => ladders[k][picks[k]])
-  smolyak_sum(picked, degree / 2) else full_product(picked)
+spec fn are_in_range(sums: Sums, rules: [Rule]) -> Bool {
+  every bits, _ in sums { is_key(bits) and is_in_range(bits.map(F64.from_bits), rules) }
+}
+
+// `ladders` has one for each band of each rule, and `picks` chooses each rule's band.
+fn sums_for_bands(rules: [Rule], ladders: [List<Ladder>], picks: [Int], degree: Int) -> Sums {
+  proved require ladders.size == rules.size and every k, rule in rules {
+    every rungs in ladders[k] { stays_within(rungs, rule.low, rule.high) }
+  }
+
+  claim are_in_range(result, rules)
+
+  picked = List.filled_by(rules.size, k => ladders[k][picks[k]])
+  sums = smolyak_sum(picked, degree / 2) else full_product(picked)
+  prove every bits, _ in sums { is_key(bits) and is_in_range(bits.map(F64.from_bits), rules) } by {
+    decodes_in_range(bits, picked, rules)
+  }
+
+  sums
 }
 
 // Leaves out the points whose weights have canceled.

@@ -89,6 +89,8 @@ pub fn spans_beyond<E>(ray: Ray, density: fn(F64) -> F64 fails E) -> List<Span> 
 // Returns the farthest cut along a ray to infinity that the density gets to, or else the ray's
 // edge.
 pub fn farthest_reached<E>(ray: Ray, cuts: [F64], density: fn(F64) -> F64 fails E) -> F64 {
+  claim if cuts.size == 0 { succeeds and identical(result, ray.edge) }
+
   var last = ray
   for edge in cuts.sorted_by(cut => ray.direction * cut) {
     if not edge.is_finite() or ray.direction * edge <= ray.direction * last.edge { continue }

@@ -1,10 +1,12 @@
 // A one-dimensional rule, which is the rules of its bands side by side.
 
+part rule_lemmas
+
 import ./band {
-  Band, Edges, Outcome, Request, band_for_sample, gaussian_degree, is_largest_verified,
-  largest_rule, target_of, whole_band,
+  Band, Edges, Outcome, Request, answers, band_for_sample, frame_of, gaussian_degree,
+  is_largest_verified, largest_rule, whole_band,
 }
-import ./cuts { Cuts, Run }
+import ./cuts { Cuts, Run, avoids, is_division, is_uncut, share_a_band, sizes_of }
 import ./ends { Ends }
 import ./jacobi { Point }
 import ./moments { Target }
@@ -33,21 +35,49 @@ pub type Rule {
   claim every weight in @weights { weight.is_finite() and weight > 0.0 }
   claim if @ends.fixes_low { @nodes[0] == @low }
   claim if @ends.fixes_high { @nodes[@nodes.size - 1] == @high }
-  claim match @outcome {
-    :whole_sample => @degree == gaussian_degree(@nodes.size, :neither)
-    :as_requested => @degree == gaussian_degree(@nodes.size, @ends)
-    :limited_by_rounding | :limited_by_density => @degree == gaussian_degree(@nodes.size, @ends)
-      or (@degree == 0 and @nodes.size == if @ends is :both { 2 } else { 1 })
+  claim @bands.size > 0 and are_points_of(@bands, @nodes, @weights)
+  claim every k, band in @bands {
+    @low <= band.low
+      and band.high <= @high
+      and band.ends.fixes_low == (@ends.fixes_low and k == 0)
+      and band.ends.fixes_high == (@ends.fixes_high and k == @bands.size - 1)
   }
+  claim if @ends.fixes_low { @bands[0].low == @low }
+  claim if @ends.fixes_high { @bands[@bands.size - 1].high == @high }
+  claim if @outcome is :whole_sample {
+    @degree == gaussian_degree(@nodes.size, :neither)
+  } else {
+    (every band in @bands { band.outcome is :whole_sample or band.degree >= @degree })
+      and (any band in @bands { band.outcome is not :whole_sample and band.degree == @degree })
+  }
+  claim any band in @bands { band.outcome == @outcome }
+  claim every band in @bands { severity(band.outcome) <= severity(@outcome) }
+
+spec fn severity(outcome: Outcome) -> Int {
+  match outcome {
+    :whole_sample => 0
+    :as_requested => 1
+    :limited_by_rounding => 2
+    :limited_by_density => 3
+  }
+}
+
+pub spec fn points_in(bands: [Band]) -> [Point] { bands.flat_map(band => band.points) }
+
+spec fn are_points_of(bands: [Band], nodes: [F64], weights: [F64]) -> Bool {
+  identical(nodes, points_in(bands).map(point => point.at))
+    and identical(weights, points_in(bands).map(point => point.weight))
+}
 
 // True if the rule has the ends that were asked for and no more nodes, and its label is truthful.
+// With several bands, it's each of them that answers for its degree.
 pub spec fn Rule.answers(self, count: Int, ends: Ends) -> Bool {
   full_degree = gaussian_degree(count, ends)
   @ends == ends and @nodes.size <= count and match @outcome {
-    :as_requested => @nodes.size == count and @degree == full_degree
+    :as_requested => @nodes.size == count and (@bands.size > 1 or @degree == full_degree)
     // That these are all of the sample's values is claimed where those are known, by `fits_sample`.
     :whole_sample => @nodes[0] == @low and @nodes[@nodes.size - 1] == @high
-    :limited_by_rounding | :limited_by_density => @degree < full_degree
+    :limited_by_rounding | :limited_by_density => @bands.size > 1 or @degree < full_degree
   }
 }
 
@@ -78,12 +108,29 @@ pub fn join(
   tolerance: F64,
   total_weight: F64,
 ) -> Rule {
-  points = bands.flat_map(band => band.points)
+  require bands.size > 0
+  require every k in 1..bands.size {
+    bands[k - 1].points[bands[k - 1].count - 1].at < bands[k].points[0].at
+  }
+
+  require every k, band in bands {
+    range.low <= band.low and band.high <= range.high and band.ends == ends.of_band(k, bands.size)
+  }
+
+  require bands[0].low == range.low or not ends.fixes_low
+  require bands[bands.size - 1].high == range.high or not ends.fixes_high
+  claim identical(result.bands, old bands)
+    and result.nodes.size == (old bands).sum(band => band.count)
+  claim result.low == range.low and result.high == range.high
+  claim result.ends == ends and identical(result.tolerance, tolerance)
+
+  (nodes, weights) = nodes_and_weights(bands)
   degrees = bands.filter_map(band => if band.outcome is :whole_sample { none } else { band.degree })
+  degree = degrees.min() else (2 * nodes.size - 1)
   Rule {
-    nodes: points.map(point => point.at),
-    weights: points.map(point => point.weight),
-    degree: degrees.min() else (2 * points.size - 1),
+    nodes,
+    weights,
+    degree,
     outcome: joint_outcome(bands),
     ends,
     tolerance,
@@ -92,6 +139,34 @@ pub fn join(
     total_weight,
     bands,
   }
+}
+
+fn nodes_and_weights(bands: [Band]) -> (List<F64>, List<F64>) {
+  proved require every k in 1..bands.size {
+    bands[k - 1].points[bands[k - 1].count - 1].at < bands[k].points[0].at
+  }
+
+  claim are_points_of(bands, result.0, result.1) and are_in_line(bands, result.0)
+
+  var nodes = List<F64>(), weights = List<F64>()
+  for k, band in bands {
+    invariant are_points_of(bands[..k], nodes, weights) and are_in_line(bands[..k], nodes)
+
+    nodes.append(band.points.map(point => point.at))
+    weights.append(band.points.map(point => point.weight))
+  }
+
+  (nodes, weights)
+}
+
+// True if the nodes increase from the first band's first to the last band's last.
+spec fn are_in_line(bands: [Band], nodes: [F64]) -> Bool {
+  last = bands.last() else return nodes.size == 0
+  nodes.size == bands.sum(band => band.count)
+    and nodes.size > 0
+    and nodes[0] == bands[0].points[0].at
+    and nodes[nodes.size - 1] == last.points[last.count - 1].at
+    and every k in 1..nodes.size { nodes[k - 1] < nodes[k] }
 }
 
 fn joint_outcome(bands: [Band]) -> Outcome {
@@ -104,7 +179,15 @@ pub fn rule_for_sample(sample: Sample, cuts: Cuts, count: Int, ends: Ends, toler
   // As a `proved require`, this would make every importer prove much of the package again.
   require sample.low().is_finite() and sample.high().is_finite()
 
-  claim succeeds or (fails Problem.nothing_verified and sample.points.size > count)
+  spec needed = cuts.divide_sample(sample).size
+
+  claim needed <= sample.points.size and (needed == 1 or cuts.places.size > 0)
+  claim if count >= needed and count >= ends.fewest_nodes() {
+    succeeds or (fails Problem.nothing_verified and sample.points.size > count)
+  } else {
+    fails
+  }
+
   claim if succeeds {
     result.answers(count, ends) and result.nodes.size <= sample.points.size
   }
@@ -119,24 +202,117 @@ pub fn rule_for_sample(sample: Sample, cuts: Cuts, count: Int, ends: Ends, toler
     identical(points_of(result), sample.points)
   }
 
-  claim if succeeds and result.outcome is not :whole_sample {
-    request = Request.uncut(count, ends, sample.low(), sample.high(), tolerance)
-    is_largest_verified(result.bands[0], sample, target_of(sample, request), request)
+  claim if succeeds { keeps_bands_of(result, sample.places(), cuts.places) }
+  claim if succeeds {
+    serves_sample(result.bands, sample, cuts, count, ends, tolerance)
   }
 
+  claim if succeeds { identical(result.tolerance, tolerance) }
+
   runs = cuts.divide_sample(sample)
-  counts = share_nodes(runs.map(run => run.end - run.start), count, ends)
+  counts = share_nodes(sizes_of(runs), count, ends)
   var bands = List<Band>()
   for k, run in runs {
+    invariant bands.size == k and every i, band in bands {
+      serves_run(band, sample, runs[i], counts[i], ends.of_band(i, runs.size), tolerance)
+    }
+
+    invariant every i, band in bands { fits_run(band, sample, runs[i], counts[i]) }
+
     bands.push(band_for_run(sample, run, counts[k], ends.of_band(k, runs.size), tolerance))
   }
 
   range = Edges { low: sample.low(), high: sample.high() }
-  join(bands, range, ends, tolerance, sample.total_weight)
+  built = join(bands, range, ends, tolerance, sample.total_weight)
+  proof counts_add_up(built, counts)
+  proof whole_bands_add_up(built, sample, runs, counts, cuts.places)
+  proof nodes_keep_to_runs(built, sample, runs, counts, cuts.places)
+  built
+}
+
+// True if no cut is inside a band, each node shares its band with one of the places, and each place
+// shares its band with a node.
+pub spec fn keeps_bands_of(rule: Rule, places: [F64], cuts: [F64]) -> Bool {
+  (every band in rule.bands { is_uncut(band.low, band.high, cuts) })
+    and (every node in rule.nodes {
+      any x in places { share_a_band(x, node, cuts) }
+    })
+    and (every x in places {
+      any node in rule.nodes { share_a_band(x, node, cuts) }
+    })
+}
+
+// True if there's a band for each of the sample's, which was asked for its share of the nodes.
+pub spec fn serves_sample(
+  bands: [Band],
+  sample: Sample,
+  cuts: Cuts,
+  count: Int,
+  ends: Ends,
+  tolerance: F64,
+) -> Bool {
+  opaque
+
+  if not (0 < count <= Int.max_value()) { return false }
+
+  runs = cuts.divide_sample(sample)
+  counts = share_nodes(sizes_of(runs), count, ends) catch _ { return false }
+  bands.size == runs.size
+    and counts.size == runs.size
+    and runs.size <= Size.max_items()
+    and every k, band in bands {
+      serves_run(band, sample, runs[k], counts[k], ends.of_band(k, runs.size), tolerance)
+    }
+}
+
+// True if the band is the run's points themselves, or else the largest rule that's verified against
+// them.
+spec fn serves_run(
+  band: Band,
+  sample: Sample,
+  run: Run,
+  count: Int,
+  ends: Ends,
+  tolerance: F64,
+) -> Bool {
+  opaque
+
+  if not (run.start < run.end <= sample.points.size and 1 <= count <= run.end - run.start) {
+    return false
+  }
+
+  points = sample.points[run.start..run.end]
+  (low, high) = (points[0].at, points[points.size - 1].at)
+  request = Request { count, ends, low, high, tolerance, edges: run.edges, share: band.share }
+  answers(band, request)
+    and if count == points.size {
+      band.outcome is :whole_sample and identical(band.points, points)
+    } else if points.size == sample.points.size {
+      band.share == 1.0 and is_largest_for(band, sample, request)
+    } else {
+      own = Sample.of_points(points) catch _ { return false }
+      identical(band.share, own.total_weight) and is_largest_for(band, own, request)
+    }
+}
+
+spec fn is_largest_for(band: Band, own: Sample, request: Request) -> Bool {
+  degree = gaussian_degree(request.count, request.ends)
+  0 <= degree <= 2 * Size.max_items()
+    and is_largest_verified(
+      band,
+      own,
+      Target.new(own.points, frame_of(own), degree, request.tolerance),
+      request,
+    )
 }
 
 // The nodes stay between the run's own least and greatest values, which keeps them off the cuts.
 fn band_for_run(sample: Sample, run: Run, count: Size, ends: Ends, tolerance: F64) -> Band {
+  require run.end <= sample.points.size and 1 <= count <= run.end - run.start
+  claim succeeds or (fails Problem.nothing_verified and count < run.end - run.start)
+  claim if succeeds { serves_run(result, sample, run, count, ends, tolerance) }
+  claim if succeeds { fits_run(result, sample, run, count) }
+
   points = sample.points[run.start..run.end]
   (low, high) = (points[0].at, points[points.size - 1].at)
   request = Request { count, ends, low, high, tolerance, edges: run.edges }
@@ -163,12 +339,55 @@ pub fn rule_for_density(
   ends: Ends,
   tolerance: F64,
 ) -> Rule {
+  require settled.size == requests.size
+  claim if succeeds {
+    result.answers(requests.sum(request => request.count), ends)
+      and result.outcome is not :whole_sample
+  }
+
+  claim if succeeds {
+    result.low == range.low and result.high == range.high and identical(result.tolerance, tolerance)
+  }
+
+  claim if succeeds { serves_requests(result.bands, settled, requests) }
+
   total = settled.sum(((sample, _)) => sample.total_weight)
   var bands = List<Band>()
   for k, (sample, target) in settled {
+    invariant bands.size == k and every i, band in bands {
+      band.outcome is not :whole_sample and serves_request(band, settled[i], requests[i])
+    }
+
     request = Request { ..requests[k], share: sample.total_weight / total }
     bands.push(largest_rule(sample, target, request))
   }
 
-  join(bands, range, ends, tolerance, total)
+  built = join(bands, range, ends, tolerance, total)
+  proof counts_add_up(built, requests.map(request => Int(request.count)))
+  built
+}
+
+// True if each band is the largest rule that's verified against what was integrated for it.
+pub spec fn serves_requests(
+  bands: [Band],
+  settled: [(Sample, Target)],
+  requests: [Request],
+) -> Bool {
+  bands.size == requests.size
+    and settled.size == requests.size
+    and every k, band in bands { serves_request(band, settled[k], requests[k]) }
+}
+
+spec fn serves_request(band: Band, settled: (Sample, Target), wanted: Request) -> Bool {
+  request = Request { ..wanted, share: band.share }
+  answers(band, request) and is_largest_verified(band, settled.0, settled.1, request)
+}
+
+// True if no cut is inside a band, and no node is on one unless it's a fixed end.
+pub spec fn stays_off(rule: Rule, cuts: [F64]) -> Bool {
+  (every band in rule.bands { is_uncut(band.low, band.high, cuts) }) and every node in rule.nodes {
+    (every cut in cuts { node != cut })
+      or (rule.ends.fixes_low and node == rule.low)
+      or (rule.ends.fixes_high and node == rule.high)
+  }
 }
