@@ -23,6 +23,16 @@ fn main() {
     }
   }
 
+  // An insurance layer pays what's between 2 and 10.
+  layer = math.exact_dot(values.map(x => (x - 2.0).clamp(0.0, 8.0)), weights)
+  many_cuts = List.filled_by(100_000, k => F64(k) / 1000.0)
+  for (cuts, count) in [(copy [2.0, 10.0][..], 3), (many_cuts, 100_000), (values, 1_000_000)] {
+    cut = quadrature.from_weighted_sample(values, weights, count, Options { cuts })
+    if not (cut.integral(x => (x - 2.0).clamp(0.0, 8.0)) / layer).is_near(1.0, 1e-9) {
+      panic("the layer is off with {cuts.size} cuts")
+    }
+  }
+
   even = quadrature.from_density(_ => 1.0, 0.0, 1.0, 300)
   if not even.mean(x => x.powi(599)).is_near(1.0 / 600.0, 1e-12) { panic("300 nodes are off") }
 
