@@ -1,7 +1,7 @@
 # Notes
 
 ## Open questions about the spec
-- **Should one band that can't be weighed fail the whole call?** It does, since not even degree 0 would be true there. So a cut far out in a tail whose formula is mostly rounding can get `:not_integrable`, where the uncut density gets a rule.
+- **Should one band that can't be weighed fail the whole call?** It does, since not even degree 0 would be true there. So a band where a formula is mostly rounding, far out in a tail or very close to a pole, can get `:not_integrable` or `:bad_density`, where the uncut density gets a rule.
 - **What if a density has weight between two cuts that have no F64 between them,** such as 0.3 and 0.1 + 0.2? That band's node would have to lie on a cut, so the call fails with `:nothing_verified`. Leaving the band out would break rule 8.
 
 ## Rules that must always hold
@@ -32,18 +32,18 @@
 - `total_weight` is infinite if a sample's weights add up to more than an F64 holds. The rule is unharmed.
 - A whole sample of n values reports degree 2n − 1, though it's exact for any, and a grid accepts it at any degree.
 - Data whose F64s are more than a millionth of its range apart gets a limited rule, unless its offset is subtracted first.
-- A density may be infinite at its ends, at 0 and at its breaks. Away from those, a value that's negative or not finite fails the call, except for a NaN that follows a 0 on the way to infinity, which ends the range.
+- A density may be infinite at its ends, at 0, at its breaks and at the cuts. Away from those, a value that's negative or not finite fails the call, except for a NaN that follows a 0 on the way to infinity, which ends the range.
 - A density that drops to 0 on the way to infinity is taken to go on unseen if it had faded to 1e-30 of its peak or was underflowing, or if it drops in mid-slope and later turns NaN. A moment that depends on that tail is unknown, so the rule is limited or refused. A break at the drop makes it a true cutoff.
 - A density whose own integral is infinite, or doesn't settle within `max_splits`, is refused. So is a `count` above `max_splits`.
-- Within about 1e-10 of an end, a break or 0, a density is probed at each halving of the distance, down to 1e-300 or to 4e-15 of that place's size. A detail there is found if it's 4 times higher or lower than the trend.
+- Within about 1e-10 of an end, a break, a cut or 0, a density is probed at each halving of the distance, down to 1e-300 or to 4e-15 of that place's size. A detail there is found if it's 4 times higher or lower than the trend.
 - Such a probe that's negative or not finite fails the call if the weight that close is over 1e-8 of its band's, and over the tolerance. That weight is the distance times the density just outside the probes, plus what closer probes find that's right on the trend or 4 times its size. So a pole whose formula breaks down all the way in is forgiven.
 - Breaks may come in any order, and those outside the range are ignored.
 - A band's edges are the nearest cuts, or the range's ends. The values on a cut have that cut as both edges.
 - A whole band of n values reports degree 2n − 1, as a whole sample does.
 - A count that's too small for two or more bands gets `:too_few_for_bands`, with how many are needed, even if it's 0 or less. With one band it gets `:too_few_nodes`.
-- Each of a density's bands is integrated as a range of its own, with all of `max_splits`. So a cut is like an end, and the density may be infinite there. But a cut beyond the last weight on the way to infinity doesn't stop that search, so it doesn't make an overflow's 0 a true cutoff.
+- Each of a density's bands is integrated as a range of its own, with all of `max_splits`. But a cut beyond the last weight on the way to infinity doesn't stop that search, so it doesn't make an overflow's 0 a true cutoff.
 - A density's band counts as having no weight if its share is under 2e-308, where an F64 starts to lose digits. A band whose nodes' weights would underflow is limited by rounding.
-- A cut at a density's own end makes no band. If that end is fixed, its node stands for the band beside it.
+- A cut at a density's own end makes no band.
 - A grid is refused if one of its rules doesn't reach its degree.
 - A grid has a part for each combination of its inputs' bands. Each part is the full product of those bands' rules when that takes no more points than the sparse one.
 - A grid of degree 0 or 1 has one point for each combination of bands, at their means, even if they have fixed ends. But at any degree, a band whose smaller rules are broken by rounding is used whole.

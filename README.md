@@ -40,11 +40,12 @@ Bad input fails with a `Problem`. The first three calls also take `Options`:
 |-|-|-|
 | `ends` | `:neither` | `:low`, `:high` or `:both` makes those ends of the range nodes. Each costs one degree |
 | `tolerance` | `1e-9` | How closely the moments have to match |
-| `breaks` | `[]` | Places where a density is infinite or has a very narrow peak. Jumps and kinks are found without help |
-| `max_splits` | `100_000` | How often a density's range may be subdivided, at about 100 evaluations each |
+| `cuts` | `[]` | Places where your *model* jumps or kinks. See below |
+| `breaks` | `[]` | Places where a *density* is infinite or has a very narrow peak. Its jumps and kinks are found without help |
+| `max_splits` | `100_000` | How often a density's range, or each of its bands, may be subdivided, at about 100 evaluations each |
 
 ## What you get
-A rule of n nodes has degree 2n − 1, and its weights add up to 1. **Look at `rule.outcome`,** since you may get less than you asked for:
+An uncut rule of n nodes has degree 2n − 1, and its weights add up to 1. **Look at `rule.outcome`,** since you may get less than you asked for:
 
 | Outcome | Meaning |
 |-|-|
@@ -55,47 +56,92 @@ A rule of n nodes has degree 2n − 1, and its weights add up to 1. **Look at `r
 
 A rule is *verified* to `rule.degree`: for each degree up to that, its averages of a power of the distance from the median, and of the Chebyshev polynomial on the data's range, match the data's to the tolerance. Its running total of weight also has to cross the data's at every node. For data far from 0, such as timestamps, the rounding of the nodes is forgiven too, up to a millionth of the range.
 
-- A Gaussian rule suits a smooth model. Nodes are placed to about 1e-15 of the data's range, so remove fill values such as 1e36 first.
+- A Gaussian rule suits a model that's smooth between your cuts. Nodes are placed to about 1e-15 of the data's range, so remove fill values such as 1e36 first.
 - A density is only known where it's evaluated. A peak that's narrower than about a thousandth of a finite range, or a hundredth of its distance from 0 in an infinite one, can be missed unless you put a break at it. So can one that's 10^12 times farther out than any other weight. Even a break doesn't show a peak that's only a few F64s wide.
 - A density is integrated as its formula computes it, so write large powers with logarithms, and `1 - exp(-x)` with `expm1`. A formula that overflows to 0 on the way to infinity is usually noticed, and gets a limited rule or `:not_integrable`. Short of a finite end or a break, that 0 is believed, so use infinity and not a huge number.
 - Some of a grid's weights may be negative.
 - A million values take about 0.1 s for 10 nodes, and the time grows with values × nodes. It also grows with the square of the nodes, or their cube if rounding breaks many sizes, so a thousand nodes can take a minute.
+
+## A model with thresholds
+More nodes barely help a model that jumps or kinks. Give those places as `cuts`, for a sample or a density. They divide the range into *bands*, and each band gets the Gaussian rule of its own data, verified against its own weight. So a rare band is as accurate as a common one, and the rule is right for a model that's a different polynomial of its degree in each.
+
+```stet
+import local/quadrature { Options }
+
+// A turbine starts at 3 m/s, reaches full power at 12 and shuts down above 25.
+fn power(speed: F64) -> F64 {
+  if speed < 3.0 or speed > 25.0 { 0.0 } else { min((speed.powi(3) - 27.0) / 1701.0, 1.0) }
+}
+
+fn wind(speed: F64) -> F64 { speed * (-(speed / 8.0).powi(2)).exp() }
+
+fn main() {
+  uncut = quadrature.from_density(wind, 0.0, F64.infinity(), 8)
+  cut = quadrature.from_density(wind, 0.0, F64.infinity(), 8, Options { cuts: [3.0, 12.0, 25.0] })
+  Console.print("uncut {uncut.mean(power).to_fixed(8)}, cut {cut.mean(power).to_fixed(8)}")
+  for band in cut.bands {
+    Console.print("{band.low} to {band.high}: {band.share.to_fixed(5)}, {band.count} nodes")
+  }
+}
+```
+```text
+uncut 0.29199864, cut 0.30053082
+0 to 3: 0.13118, 2 nodes
+3 to 12: 0.76342, 2 nodes
+12 to 25: 0.10534, 2 nodes
+25 to Infinity: 0.00006, 2 nodes
+```
+
+**Cuts or breaks?** A cut describes your model, and changes the nodes. A break describes your density, and only helps to integrate it, so a break at a model's threshold does nothing for the model. A density may be infinite at a cut without a break there.
+
+- **Bands.** Cuts may come in any order and may repeat. Those outside the range are ignored, and a NaN fails with `:bad_cut(position)`. A sample's values that are exactly on a cut are a band of their own, so your model may use `<` or `<=`. A band with no weight is left out.
+- **Nodes.** `count` is still the total. Each band gets one node, or the call fails with `:too_few_for_bands(needed)`. Each further node goes to the band whose degree is lowest so far, or the leftmost on a tie. A band with a node for each distinct value is *whole*, and takes no more.
+- **Fixed ends** are still the whole range's, and each costs only its own band a degree. One whose band has no weight fails with `:empty_end`. A fixed end is the only node of a density that can be on a cut, and your model should then treat it as part of the band beside it.
+- **`rule.bands`** lists them in order. Each has its edges `low` and `high`, its `share` of the weight, its `count` of nodes, its `degree` and its `outcome`. `rule.degree` is the lowest of those that aren't whole, and if all are, the rule is a `:whole_sample`.
+- **A limited band** keeps its largest rule that passed, and doesn't pass on its unused nodes. The rule is then labeled as limited too, by the density if any band is. If not even a band's weight can be computed to the tolerance, as in a tail whose formula is mostly rounding, the call fails.
+- **A density is integrated twice in each band,** first to see which have weight. That's some 20,000 evaluations for an easy band.
+- **A grid keeps the cuts, at a cost.** It's right for a model that's a polynomial of its degree within each combination of its inputs' bands, and has a sparse grid for each combination. So its size is multiplied by each input's number of bands: ten normal inputs at degree 5 take 221 points, about twice that with one of them cut once, and about a thousand times that with all ten. Each band needs the nodes that an uncut rule would.
 
 ## What's proved
 The proofs about `from_density` cover any density: proved.stet passes it one that may return any number, change its answer or fail. No proof rules out a panic, or a call that never ends.
 
 **Every one-dimensional rule**
 - It has no more nodes than you asked for, or than the sample has distinct values.
-- With n nodes, its degree is 2n − 1, less one for each fixed end unless it's a whole sample. The only exception is a limited rule of the fewest nodes possible, which may have degree 0.
-- If it's labeled `:as_requested`, it has all of its nodes. If it's labeled as limited, its degree is lower than you asked for. A sample's rule is never `:limited_by_density`, and a density's is never `:whole_sample`.
+- Its nodes and weights are those of its bands, in order. Without cuts, it has one band.
+- A band of n nodes has degree 2n − 1, less one for each of its fixed ends unless it's whole. The only exception is a limited band of the fewest nodes possible, which may have degree 0. The rule's degree and outcome follow from its bands' as described above.
+- The nodes are shared as described above. If the rule is labeled `:as_requested`, it has all of them. If a band is labeled as limited, its degree is lower than its share of them would give. A sample's rule is never `:limited_by_density`, and a density's is never `:whole_sample`.
+- No cut lies inside a band. In a sample's rule, each node is in the same band as a value that has weight, and each such value is in the same band as a node.
 - `rule.low` and `rule.high` are the density's own ends, or the least and greatest of the sample's values that have weight.
 - A sample with no more distinct values than `count` gets a `:whole_sample` rule, and the nodes of such a rule are exactly the values that have weight.
 
-The last two let a value be left out if its weight is under 1e-290 of the heaviest, since its share may underflow.
+The last three let a value be left out if its weight is under 1e-290 of the heaviest, since its share may underflow.
 
 **Every grid**
 - Each point has one finite coordinate for each input, within that input's range, and no point is listed twice.
 - It's refused if there are no rules, the degree is negative, or a rule that isn't a whole sample is short of the degree. It's never refused otherwise.
 
 **Input that makes no sense never gets a rule.** That's:
-- too small a count, or a tolerance that isn't between 0 and 1
+- too small a count for the fixed ends or the bands, a tolerance that isn't between 0 and 1, or a cut that's NaN
 - a sample with a value that isn't finite, a weight that's negative, missing or not finite, or no weight at all
 - for a density, a `low` that isn't below `high`, a fixed end that's infinite, a break that's NaN, or a count above `max_splits`
 
-Any other sample gets a rule or fails with `:nothing_verified`, and any other request for a density gets as far as integrating it.
+Any other sample gets a rule or fails with `:nothing_verified`, and any other request for a density passes those checks. Without cuts, it gets as far as being integrated.
 
 ## What's checked on every call
-For any rule but a whole sample, it's proved that the very nodes and weights that you get have passed these checks:
-- The nodes are finite and strictly increase within `rule.low` and `rule.high`, each has a finite, positive weight, and a fixed end is exactly a node. For a whole sample, that's proved outright.
-- The rule is verified at each degree up to the one that it reports. That's against your sample at your tolerance, or against the density's integrated moments at half of it.
+For any band that isn't whole, it's proved that the very nodes and weights that you get have passed these checks:
+- The nodes are finite and strictly increase within their band's edges and the rule's range, each has a finite, positive weight, and a fixed end is exactly a node. That's checked for a whole band too, and from each band to the next.
+- No node of a density is on a cut, unless it's a fixed end.
+- The band is verified at each degree up to the one that it reports. That's against its part of your sample at your tolerance, or against the density's integrated moments at half of it.
 
-It's also proved that no larger rule, up to the count that you asked for, would have passed the same checks in that call.
+It's also proved that no larger rule for that band, up to its share of the nodes, would have passed the same checks in that call.
 
 ## What's only tested
 All of the arithmetic is, against textbook rules, closed forms and exact sums:
 - Each value's share of a sample's weight, and so a whole sample's weights.
+- Each band's share of the weight, and that its edges are the nearest cuts.
+- Which of a density's bands have weight, and so that none of those goes without a node.
 - The moments that verification compares, how much error it allows, and its comparison of running totals.
 - Building the rules that are checked, and so that ordinary data gets the rule that was asked for.
 - That asking for fewer nodes wouldn't get you a larger rule than a limited one. Each count integrates a density differently, so there it might, at a tolerance near rounding or when `max_splits` is barely enough.
-- That a density is integrated accurately, is only evaluated within its range, and is refused if it's seen to be negative or infinite. Sound formulas break down within about 1e-10 of an end, a break or 0. So such a value may be ignored there, but only if the weight that's seen as close is under about 1e-8 of the whole, or under your tolerance. The rise of a pole isn't seen where its formula is bad all the way in.
-- That a grid reaches its degree. That follows from its one-dimensional rules, and isn't checked again at run time. Its negative weights cost digits as the inputs grow: 40 inputs at degree 7 are tested to about 3e-9.
+- That a density is integrated accurately, is only evaluated within its range, and is refused if it's seen to be negative or infinite. Sound formulas break down within about 1e-10 of an end, a break, a cut or 0. So such a value may be ignored there, but only if the weight that's seen as close is under about 1e-8 of the whole (of its band's, with cuts), or under your tolerance. The rise of a pole isn't seen where its formula is bad all the way in.
+- That a grid reaches its degree in each combination of bands. That follows from its one-dimensional rules, and isn't checked again at run time. Its negative weights cost digits as the inputs grow: 40 inputs at degree 7 are tested to about 3e-9.

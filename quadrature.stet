@@ -29,7 +29,7 @@ pub data Options {
   tolerance: F64 = 1e-9,
   // For a density: places inside its range where it's infinite, or has a very narrow peak.
   breaks: List<F64> = [],
-  // For a density: how often its range may be subdivided, at about 100 evaluations each. One that's
+  // For a density: how often each band may be subdivided, at about 100 evaluations each. One that's
   // noisy would otherwise be subdivided forever.
   max_splits: Int = 100_000,
   // Places where the model may jump or kink. Each band between them gets a rule of its own.
@@ -186,8 +186,8 @@ pub fn from_density<E>(
 }
 
 // Returns a grid for independent inputs, with one coordinate for each rule, that's right for every
-// polynomial whose total degree is at most `degree`. Each rule has to reach that degree, or be its
-// whole sample.
+// polynomial whose total degree is at most `degree`, within each combination of their bands. Each
+// rule has to reach that degree, or be its whole sample.
 pub fn sparse_grid(rules: [Rule], degree: Int) -> Grid fails Problem {
   claim succeeds
     == (rules.size > 0
