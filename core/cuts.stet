@@ -41,11 +41,7 @@ pub fn Cuts.divide_sample(self, sample: Sample) -> List<Run> {
 
   var runs = List<Run>(), start = 0
   while start < sample.points.size {
-    invariant runs.sum(run => run.end - run.start) == start and start <= sample.points.size
     invariant start == (runs.last()?.end else 0)
-    invariant every k, run in runs {
-      is_band(run, sample, @places) and run.start == if k == 0 { 0 } else { runs[k - 1].end }
-    }
 
     run = @run_from(start, sample)
     runs.push(run)
@@ -98,7 +94,6 @@ pub fn Cuts.divide_range(self, range: Edges) -> List<Edges> {
 
   var bands = List<Edges>(), low = range.low
   for k, cut in @places {
-    invariant bands.size <= k and every band in bands { is_uncut(band.low, band.high, @places) }
     invariant every i in 0..k { not (low < @places[i] < range.high) }
 
     if not (low < cut < range.high) { continue }

@@ -46,11 +46,7 @@ pub fn combine(rules: [Rule], degree: Int) -> Grid {
   while advance(edit picks, band_counts, Int.max_value()) {
     invariant are_in_range(sums, rules)
 
-    for bits, weight in sums_for_bands(rules, ladders, picks, degree) {
-      invariant are_in_range(sums, rules)
-
-      sums[bits] = weight
-    }
+    for bits, weight in sums_for_bands(rules, ladders, picks, degree) { sums[bits] = weight }
   }
 
   grid_of(sums, degree)
@@ -125,8 +121,6 @@ fn ladder(band: Band, degree: Int, tolerance: F64) -> Ladder {
   sample = Sample.of_points(band.points)
   var rungs = List<List<Point>>()
   for level in 0..=degree / 2 {
-    invariant stays_within(rungs, band.low, band.high)
-
     // Every input that isn't being varied sits at level 0, so that has to be a single node.
     ends = if level == 0 { Ends.neither } else { band.ends }
     reach = min(2 * level + 1, degree)

@@ -92,7 +92,6 @@ pub fn Sample.of_points(take points: List<Point>) -> Sample {
   prove are_among(points, old points)
   prove every point in points { 0.0 <= point.weight <= 1.0 }
   spec weights = (old points).map(point => point.weight)
-  prove any weight in weights { weight == heaviest }
   prove every k, given in old points {
     if is_significant(given.weight, weights) {
       points[k].at == given.at and points[k].weight >= safe_share

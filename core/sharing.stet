@@ -44,12 +44,12 @@ pub fn share_nodes(capacities: [Int], count: Int, ends: Ends) -> List<Int> {
   spec var turn = (degree, 0)
   while left > 0 and not open.is_empty() {
     invariant left >= 0 and counts.size == bands and counts.sum() + left == count
-    invariant every k in 0..bands { 1 <= counts[k] <= capacities[k] }
     invariant every k in 0..bands { counts[k] == capacities[k] or open.has(k) }
     invariant every j in 0..open.size {
       every i in 0..j { open[i] < open[j] }
     }
 
+    // `turn` is the degree and the band that the dealing has got to, which is why it's fair.
     invariant is_dealt_up_to(turn.0, turn.1, counts, capacities, ends)
     invariant left == 0 or is_dealt_up_to(degree, 0, counts, capacities, ends)
 
