@@ -9,7 +9,7 @@ import ./core/density_bands { Integrator }
 import ./core/ends
 import ./core/grid { is_in_range }
 import ./core/problem
-import ./core/rule { keeps_bands_of, nodes_stay_off, points_of, serves_sample, stays_off }
+import ./core/rule { keeps_bands_of, nodes_stay_off, points_of, stays_off }
 import ./core/sample {
   Sample, first_appearances, has_value, is_sample, is_significant, is_support,
   no_more_than_distinct,

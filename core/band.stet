@@ -165,7 +165,12 @@ pub fn largest_rule(sample: Sample, target: Target, request: Request) -> Band {
 
     points = polynomials.candidate(size) else continue
     if not is_well_formed(points, size, request) { continue }
-    if not is_verified(points, share, degree, sample, target) { continue }
+
+    // The very weights that are returned are judged, since a rare band's may have underflowed.
+    within_band = shares(points, share)
+    if not target.is_met(within_band, degree) or not sample.is_interlaced_by(within_band) {
+      continue
+    }
 
     prove every larger in 0..count + 1 {
       if would_pass(larger, sample, target, request) { gaussian_degree(larger, ends) <= degree }
@@ -192,11 +197,19 @@ pub fn largest_rule(sample: Sample, target: Target, request: Request) -> Band {
   fail Problem.nothing_verified
 }
 
-// The points' weights are the ones that the caller gets, and add up to `share`. They're judged
-// against the band's own weight, so that a rare band is as accurate as a common one.
-fn is_verified(points: [Point], share: F64, degree: Size, sample: Sample, target: Target) -> Bool {
-  within_band = shares(points, share)
-  target.is_met(within_band, degree) and sample.is_interlaced_by(within_band)
+// True if the points, whose weights add up to `share`, have the band's moments and interlace its
+// data.
+spec fn is_verified(
+  points: [Point],
+  share: F64,
+  degree: Size,
+  sample: Sample,
+  target: Target,
+) -> Bool {
+  within_band = points.map(point => Point { at: point.at, weight: point.weight / share })
+  points.size <= Size.max_items()
+    and target.is_met(within_band, degree)
+    and sample.is_interlaced_by(within_band)
 }
 
 // True if the band's own nodes and weights pass verification, and no better rule would have.
