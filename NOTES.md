@@ -1,8 +1,7 @@
 # Notes
 
 ## Open questions about the spec
-- **Should one band that can't be weighed fail the whole call?** It does, since not even degree 0 would be true there. So a band where a formula is mostly rounding, far out in a tail or very close to a pole, can get `:not_integrable` or `:bad_density`, where the uncut density gets a rule.
-- **What if a density has weight between two cuts that have no F64 between them,** such as 0.3 and 0.1 + 0.2? That band's node would have to lie on a cut, so the call fails with `:nothing_verified`. Leaving the band out would break rule 8.
+None.
 
 ## Rules that must always hold
 1. My model is never run outside my data's range, or twice at one value: a rule's nodes strictly increase within that range, and a grid's points are distinct and within their inputs' ranges.
@@ -26,6 +25,8 @@
 - **A pole that's almost 1 / x needn't be refused.** Its weight within 1e-300 of 0 is guessed. So at a tolerance of 0.01, −1 / (x ln x) gets a rule, though its integral is infinite.
 - **A grid isn't checked against its rules' tolerance.** With 300 inputs at degree 5, the mean of a constant is off by about 3e-9.
 - **An input that's constant but for rounding is used whole in a grid,** so each input such as [0.3, 0.1 + 0.2] doubles the points.
+- **One band that can't be weighed fails the whole call,** since not even degree 0 would be true there. So a band where a formula is mostly rounding, far out in a tail or very close to a pole, can get `:not_integrable` or `:bad_density`, where the uncut density gets a rule.
+- **A density is refused if it has weight between two cuts that have no F64 between them,** such as 0.3 and 0.1 + 0.2. That band's node would have to lie on a cut, so the call fails with `:nothing_verified`.
 
 ### The rest
 - A value whose weight is 0, or too small a share of the total for an F64, isn't part of the sample or of its range.
