@@ -1,7 +1,7 @@
 # Notes
 
 ## Open questions about the spec
-None.
+- **Should a conversion that rounding spoils give a smaller rule?** It's refused, since each node has to keep its weight and the degrees have to carry over, and rules 1, 4 and 8 still hold. So a whole sample of 0.3 and 0.1 + 0.2 can't be shifted by 32, and a scale of 0 is refused for any rule of two or more nodes. Merging nodes, or lowering the degree, would give those a rule.
 
 ## Rules that must always hold
 1. My model is never run outside my data's range, or twice at one value: a rule's nodes strictly increase within that range, and a grid's points are distinct and within their inputs' ranges.
@@ -49,3 +49,8 @@ None.
 - A grid has a part for each combination of its inputs' bands. Each part is the full product of those bands' rules when that takes no more points than the sparse one.
 - A grid of degree 0 or 1 has one point for each combination of bands, at their means, even if they have fixed ends. But at any degree, a band whose smaller rules are broken by rounding is used whole.
 - A fixed end that's far beyond its band's weight is left out of the grid's smaller rules, where its rounding would spoil the degree. That band's largest rule in the grid still has it.
+- A negative scale turns a rule around: its nodes and bands are still in increasing order, and a fixed low end becomes a fixed high end.
+- A node or a finite edge is converted to `scale * x + shift` just as F64s compute it. If that overflows, the call fails with `:overflow`, so a finite end never turns infinite.
+- A conversion fails with `:nodes_collide` if two nodes meet, or a node meets a cut that it wasn't on. Both of a density's ends count as cuts there, but a sample's node may meet an end.
+- A conversion fails with `:too_coarse` if its rounding could make a band's degree untrue. A node may be off by a millionth of the distance from its band's median to its farthest data, or of the nodes' span in an infinite band, plus what the tolerance allows at worst. The rounding of the build and of every conversion since counts toward that. A whole band, or one of degree 0, has no such limit.
+- Rounding that was forgiven far from 0 stays forgiven when the rule is shifted back.
