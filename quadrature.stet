@@ -4,6 +4,7 @@
 pub module
 
 import ./core/band { Edges }
+import ./core/conversion { Conversion }
 import ./core/cuts { Cuts }
 import ./core/density_bands { Integrator }
 import ./core/ends
@@ -183,6 +184,15 @@ pub fn from_density<E>(
   built = rule.rule_for_density(settled, requests, range, options.ends, options.tolerance)
   proof nodes_stay_off(built, settled, requests, cuts.places)
   built
+}
+
+// Returns the rule for scale * x + shift. Each node keeps its weight, and the total weight is the
+// same, even for a density. A negative scale reverses the order of the nodes and of the bands.
+pub fn convert(original: Rule, scale: F64, shift: F64) -> Rule fails Problem {
+  if not scale.is_finite() { fail Problem.bad_scale }
+  if not shift.is_finite() { fail Problem.bad_shift }
+
+  rule.converted(original, Conversion { scale, shift })
 }
 
 // Returns a grid for independent inputs, with one coordinate for each rule, that's right for every

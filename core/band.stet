@@ -1,5 +1,6 @@
 // One band of a rule, and the search for the largest one that passes verification.
 
+import ./conversion { Conversion }
 import ./ends { Ends, pin }
 import ./frame { Frame }
 import ./jacobi { Point, Step, gaussian_points }
@@ -67,6 +68,23 @@ pub spec fn answers(band: Band, request: Request) -> Bool {
         band.points[0].at == request.low and band.points[band.count - 1].at == request.high
       :limited_by_rounding | :limited_by_density => band.degree < full_degree
     }
+}
+
+// Returns the same band in other units.
+internal fn Band.converted(self, conversion: Conversion) -> Band {
+  Edges { low, high } = conversion.edges(@low, @high)
+  points = conversion.points(@points)
+  if not points.all(point => point.at.is_finite()) { fail Problem.overflow }
+  if not (every k in 1..points.size { points[k - 1].at < points[k].at }) {
+    fail Problem.nodes_collide
+  }
+
+  Band { ..self, low, high, ends: conversion.ends(@ends), points }
+}
+
+// Returns whether the conversion would put a node on this edge that isn't on it now.
+internal fn Band.lands_on(self, edge: F64, conversion: Conversion) -> Bool {
+  @points.any(point => point.at != edge and conversion.place(point.at) == conversion.place(edge))
 }
 
 pub data Edges { low: F64, high: F64 }

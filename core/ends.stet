@@ -17,6 +17,14 @@ pub fn Ends.fewest_nodes(self) -> Int { max(1, @count()) }
 // Returns the degree of a rule of `size` nodes. Each fixed node costs one.
 pub fn Ends.degree(self, size: Int) -> Int { 2 * size - 1 - @count() }
 
+internal fn Ends.mirrored(self) -> Ends {
+  match self {
+    :low => :high
+    :high => :low
+    :neither | :both => self
+  }
+}
+
 // Returns the ends that are fixed in the band at this position, of a rule that has so many bands.
 internal fn Ends.of_band(self, position: Int, bands: Int) -> Ends {
   match (@fixes_low and position == 0, @fixes_high and position == bands - 1) {

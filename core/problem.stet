@@ -20,6 +20,10 @@ pub type Problem =
   // This holds the number of nodes that are needed.
   | too_few_for_bands(Int)
   | empty_end
+  | bad_scale
+  | bad_shift
+  | overflow
+  | nodes_collide
 
 Problem is Shown {
   fn text(self) -> Text {
@@ -44,6 +48,10 @@ Problem is Shown {
       :bad_cut(at) => "cut {at} isn't a number"
       :empty_end => "a node can't be fixed at an end whose band has no weight"
       :too_few_for_bands(needed) => "{needed} nodes are needed, one for each band that has weight"
+      :bad_scale => "the scale isn't a finite number"
+      :bad_shift => "the shift isn't a finite number"
+      :overflow => "a converted node or edge would be too large for an F64"
+      :nodes_collide => "a converted node would land on another node, a cut or a density's end"
     }
   }
 }

@@ -6,6 +6,7 @@ import ./band {
   Band, Edges, Outcome, Request, answers, band_for_sample, frame_of, gaussian_degree,
   is_largest_verified, largest_rule, whole_band,
 }
+import ./conversion { Conversion }
 import ./cuts { Cuts, Run, avoids, is_division, is_uncut, share_a_band, sizes_of }
 import ./ends { Ends }
 import ./jacobi { Point }
@@ -13,6 +14,8 @@ import ./moments { Target }
 import ./problem { Problem }
 import ./sample { Sample }
 import ./sharing { share_nodes }
+
+pub type Origin = sample | density
 
 // The weights add up to 1, and each band was verified on polynomials up to `degree`, or is whole.
 // `low` and `high` are the data's range, and `total_weight` is the sum of the sample's weights, or
@@ -28,6 +31,7 @@ pub type Rule {
   pub readonly high: F64,
   pub readonly total_weight: F64,
   pub readonly bands: List<Band>,
+  internal readonly origin: Origin,
 }
   claim @nodes.size > 0 and @weights.size == @nodes.size
   claim every k in 1..@nodes.size { @nodes[k - 1] < @nodes[k] }
@@ -107,12 +111,10 @@ pub fn join(
   ends: Ends,
   tolerance: F64,
   total_weight: F64,
+  origin: Origin,
 ) -> Rule {
   require bands.size > 0
-  require every k in 1..bands.size {
-    bands[k - 1].points[bands[k - 1].count - 1].at < bands[k].points[0].at
-  }
-
+  require are_in_order(bands)
   require every k, band in bands {
     range.low <= band.low and band.high <= range.high and band.ends == ends.of_band(k, bands.size)
   }
@@ -138,14 +140,39 @@ pub fn join(
     high: range.high,
     total_weight,
     bands,
+    origin,
   }
 }
 
-fn nodes_and_weights(bands: [Band]) -> (List<F64>, List<F64>) {
-  proved require every k in 1..bands.size {
+// Returns the same rule in other units.
+pub fn converted(rule: Rule, conversion: Conversion) -> Rule {
+  size = rule.bands.size
+  bands = List.filled_by(size, k => rule.bands[conversion.source(k, size)].converted(conversion))
+  range = conversion.edges(rule.low, rule.high)
+  if not are_in_order(bands) or rule.lands_on_a_cut(conversion) { fail Problem.nodes_collide }
+
+  join(bands, range, conversion.ends(rule.ends), rule.tolerance, rule.total_weight, rule.origin)
+}
+
+fn are_in_order(bands: [Band]) -> Bool {
+  every k in 1..bands.size {
     bands[k - 1].points[bands[k - 1].count - 1].at < bands[k].points[0].at
   }
+}
 
+fn Rule.lands_on_a_cut(self, conversion: Conversion) -> Bool {
+  @bands.any(band => {
+    (@may_be_cut_at(band.low) and band.lands_on(band.low, conversion))
+      or (@may_be_cut_at(band.high) and band.lands_on(band.high, conversion))
+  })
+}
+
+// A cut at a density's own end leaves no trace in the rule. One at a sample's has a node on it, so
+// no other node can get there.
+fn Rule.may_be_cut_at(self, edge: F64) -> Bool { @low < edge < @high or @origin is :density }
+
+fn nodes_and_weights(bands: [Band]) -> (List<F64>, List<F64>) {
+  proved require are_in_order(bands)
   claim are_points_of(bands, result.0, result.1) and are_in_line(bands, result.0)
 
   var nodes = List<F64>(), weights = List<F64>()
@@ -223,7 +250,7 @@ pub fn rule_for_sample(sample: Sample, cuts: Cuts, count: Int, ends: Ends, toler
   }
 
   range = Edges { low: sample.low(), high: sample.high() }
-  built = join(bands, range, ends, tolerance, sample.total_weight)
+  built = join(bands, range, ends, tolerance, sample.total_weight, :sample)
   proof counts_add_up(built, counts)
   proof whole_bands_add_up(built, sample, runs, counts, cuts.places)
   proof nodes_keep_to_runs(built, sample, runs, counts, cuts.places)
@@ -362,7 +389,7 @@ pub fn rule_for_density(
     bands.push(largest_rule(sample, target, request))
   }
 
-  built = join(bands, range, ends, tolerance, total)
+  built = join(bands, range, ends, tolerance, total, :density)
   proof counts_add_up(built, requests.map(request => Int(request.count)))
   built
 }
