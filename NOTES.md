@@ -51,6 +51,6 @@
 - A fixed end that's far beyond its band's weight is left out of the grid's smaller rules, where its rounding would spoil the degree. That band's largest rule in the grid still has it.
 - A negative scale turns a rule around: its nodes and bands are still in increasing order, and a fixed low end becomes a fixed high end.
 - A node or a finite edge is converted to `scale * x + shift` just as F64s compute it. If that overflows, the call fails with `:overflow`, so a finite end never turns infinite.
-- A conversion fails with `:nodes_collide` if two nodes meet, or a node meets a cut that it wasn't on. Both of a density's ends count as cuts there, but a sample's node may meet an end.
+- A conversion fails with `:nodes_collide` if two nodes meet, or a node meets a cut at the edge of its band. Two cuts with no weight between them may meet. Both of a density's ends count as cuts here, but a sample's node may meet an end.
 - A conversion fails with `:too_coarse` if its rounding could make a band's degree untrue. A node may be off by a millionth of the distance from its band's median to its farthest data, or of the nodes' span in an infinite band, plus what the tolerance allows at worst. The rounding of the build and of every conversion since counts toward that. A whole band, or one of degree 0, has no such limit.
 - Rounding that was forgiven far from 0 stays forgiven when the rule is shifted back.

@@ -32,6 +32,8 @@ pub type Band {
   pub readonly outcome: Outcome,
   pub readonly ends: Ends,
   internal readonly points: List<Point>,
+  // How much farther conversions may move a node by rounding, before `degree` is in doubt.
+  internal readonly leeway: F64,
 }
   claim @count > 0 and @points.size == @count
   claim every k in 1..@points.size { @points[k - 1].at < @points[k].at }
@@ -79,7 +81,8 @@ internal fn Band.converted(self, conversion: Conversion) -> Band {
     fail Problem.nodes_collide
   }
 
-  Band { ..self, low, high, ends: conversion.ends(@ends), points }
+  leeway = conversion.leeway(@leeway, @points)
+  Band { ..self, low, high, ends: conversion.ends(@ends), points, leeway }
 }
 
 // Returns whether the conversion would put a node on this edge that isn't on it now.
@@ -145,6 +148,8 @@ pub fn whole_band(points: [Point], request: Request) -> Band {
     outcome: :whole_sample,
     ends: request.ends,
     points,
+    // Its nodes are the values themselves, however those are rounded.
+    leeway: F64.infinity(),
   }
 }
 
@@ -209,6 +214,7 @@ pub fn largest_rule(sample: Sample, target: Target, request: Request) -> Band {
       },
       ends,
       points,
+      leeway: target.leeway(points, degree, edges.low.is_finite() and edges.high.is_finite()),
     }
   }
 

@@ -26,6 +26,8 @@ pub fn Frame.to_unit(self, x: F64) -> F64 { (x.ldexp(-@exponent) - @center) / @r
 
 pub fn Frame.from_unit(self, unit: F64) -> F64 { (@center + unit * @radius).ldexp(@exponent) }
 
+pub fn Frame.length_from_unit(self, unit: F64) -> F64 { (unit * @radius).ldexp(@exponent) }
+
 pub fn Frame.unit_points(self, points: [Point]) -> List<Point> {
   points.map(point => Point { ..point, at: @to_unit(point.at) })
 }

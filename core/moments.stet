@@ -75,6 +75,21 @@ pub fn blur(moments: [Moment], frame: Frame, degree: Size) -> Moment {
   Moment { power: shift * slope, chebyshev: 2.0 * shift * moments[0].magnitude }
 }
 
+// Returns how much farther rounding may move the nodes of a rule that has met this degree.
+pub fn Target.leeway(self, points: [Point], degree: Size, is_bounded: Bool) -> F64 {
+  if degree == 0 { return F64.infinity() }
+
+  // A heavy tail's radius is so large that it would forgive anything.
+  spread = @moments[1].magnitude
+  span = @frame.to_unit(points[points.size - 1].at) - @frame.to_unit(points[0].at)
+  forgiven = coarsest_grain * if is_bounded { 1.0 } else { max(span, spread) }
+
+  // A move of d changes a power by at most about degree * d / spread of its magnitude, and a
+  // Chebyshev polynomial by at most 2 * degree² * d.
+  tolerated = @tolerance * min(spread, 1.0 / F64(degree)) / F64(2 * degree)
+  @frame.length_from_unit(max(forgiven + tolerated - @frame.grain() / 2.0, 0.0))
+}
+
 // Returns the difference between two moments of this degree, as a multiple of the error that's
 // allowed. It's infinite if they can't be compared, and never NaN.
 pub fn Target.misfit(self, degree: Size, a: Moment, b: Moment) -> F64 {

@@ -24,6 +24,7 @@ pub type Problem =
   | bad_shift
   | overflow
   | nodes_collide
+  | too_coarse
 
 Problem is Shown {
   fn text(self) -> Text {
@@ -52,6 +53,7 @@ Problem is Shown {
       :bad_shift => "the shift isn't a finite number"
       :overflow => "a converted node or edge would be too large for an F64"
       :nodes_collide => "a converted node would land on another node, a cut or a density's end"
+      :too_coarse => "the F64s in the new units are too far apart for the rule to keep its degree"
     }
   }
 }

@@ -150,6 +150,7 @@ pub fn converted(rule: Rule, conversion: Conversion) -> Rule {
   bands = List.filled_by(size, k => rule.bands[conversion.source(k, size)].converted(conversion))
   range = conversion.edges(rule.low, rule.high)
   if not are_in_order(bands) or rule.lands_on_a_cut(conversion) { fail Problem.nodes_collide }
+  if not bands.all(band => band.leeway >= 0.0) { fail Problem.too_coarse }
 
   join(bands, range, conversion.ends(rule.ends), rule.tolerance, rule.total_weight, rule.origin)
 }

@@ -133,6 +133,11 @@ test "a node that would land on a cut is refused, but one that's on it stays the
   expect on_cut.nodes[1] == cut and edges_of(on_cut)[1] == (cut, cut)
 }
 
+test "two cuts with no weight between them may become one" {
+  rule = from_sample([-0.5, 0.0], 2, Options { cuts: [0.0, -1e-141] })
+  expect convert(rule, 1.0, -1.0) == from_sample([-1.5, -1.0], 2, Options { cuts: [-1.0] })
+}
+
 test "a density's node may not land on a cut at its end" {
   rule = from_density(x => (-x * 1e20).exp(), 0.0, 1.0, 1, Options { cuts: [0.0] })
   expect convert(rule, each(1.0, -1.0), 1.0) fails :nodes_collide
@@ -146,6 +151,82 @@ test "a sample's node that has settled beside an outlier may land on it" {
   expect shifted.nodes[1] == shifted.high
 }
 
+test "seconds become timestamps, and those become other timestamps" {
+  length = each(86_400.0, 60.0, 2.0)
+  seconds = from_density(x => x, 0.0, length, each(1, 2, 10))
+  stamps = convert(seconds, 1.0, 1.7e9)
+  for (rule, unit) in [(stamps, 1.0), (convert(stamps, 1000.0, 0.0), 1000.0)] {
+    expect rule.degree == seconds.degree
+    expect rule.mean(x => x / unit - 1.7e9).is_near(length * 2.0 / 3.0, 1e-6 * length)
+  }
+
+  expect_near(convert(stamps, 1.0, -1.7e9).nodes, seconds.nodes, 2e-7)
+}
+
+test "a conversion whose rounding would make the degree untrue is refused" {
+  heavy_tail = from_density(x => (1.0 + x).powi(-9), 0.0, infinity, each(1, 3))
+  lone = from_sample([0.0, 0.2, 0.7], 1)
+  for rule in [even(3), normal(3), heavy_tail, lone] {
+    expect convert(rule, 1.0, 1e13) fails :too_coarse
+    expect convert(rule, -1e-320, 0.0) fails :too_coarse
+  }
+}
+
+test "a narrow band's rounding is judged by its own width" {
+  expect convert(even(6), 1.0, 1e8).degree == 11
+  expect convert(even(6, Options { cuts: [0.5, 0.50001] }), 1.0, 1e8) fails :too_coarse
+}
+
+test "coarse F64s do no harm to a whole sample, to degree 0, or to nodes that they fit exactly" {
+  values = [0.0, 0.3, 1.0]
+  expect convert(from_sample(values, 3), 1.0, 1e15) == from_sample(values.map(x => x + 1e15), 3)
+
+  no_mean = from_density(x => 1.0 / (x * x), 1.0, infinity, 1)
+  expect convert(no_mean, 1.0, 1e15).degree == 0
+  expect convert(even(2, Options { ends: :both }), 1.0, 1e15).nodes == [1e15, 1e15 + 1.0]
+}
+
+test "a loose tolerance allows more rounding, and a strict one still allows what's forgiven" {
+  expect convert(even(3), 1.0, 1e12) fails :too_coarse
+  expect convert(even(3, Options { tolerance: 0.01 }), 1.0, 1e12).degree == 5
+  expect convert(even(3, Options { tolerance: 1e-13 }), 1.8, 1e6).degree == 5
+}
+
+test "rounding can't build up unnoticed over many conversions" {
+  // Each of these shifts is lost to rounding.
+  var rule = convert(even(3), 1.0, 1e8), lost = 0.0
+  for _ in 0..1000 {
+    rule = convert(rule, 1.0, 5e-9) catch :too_coarse { break }
+    lost += 5e-9
+  }
+
+  expect 1e-7 < lost < 1e-6
+}
+
+test "however far a rule is shifted, its degree is true of the data or it's refused" (seed: u8) {
+  var rng = random.new(seed)
+  values = draw(Shape.all[seed % 6], 61, seed).sorted()
+  options = Options { ends: Ends.all[rng.below(4)], tolerance: each(1e-9, 1e-3, 0.1) }
+  rule = from_sample(values, options.ends.fewest_nodes() + rng.below(6), options)
+  (median, width) = (values[30], rule.high - rule.low)
+  for digits in 3..18 {
+    shift = width * 10.0.powi(digits)
+    found = convert(rule, 1.0, shift) catch problem {
+      expect digits > 9 and problem is :too_coarse | :nodes_collide
+      continue
+    }
+
+    for k in 1..=found.degree {
+      units = values.map(x => (x - median) / width)
+      size = units.sum(u => u.abs().powi(k)) / 61.0
+      slope = F64(k) * units.sum(u => u.abs().powi(k - 1)) / 61.0
+      expect found
+        .mean(y => ((y - shift - median) / width).powi(k))
+        .is_near(units.sum(u => u.powi(k)) / 61.0, options.tolerance * size + 1e-6 * slope)
+    }
+  }
+}
+
 // Checks all that a conversion promises of the rule that it returns.
 fn expect_conversion(rule: Rule, cuts: [F64], scale: F64, shift: F64, found: Rule) {
   expect_well_formed(found, found.low, found.high)
@@ -155,7 +236,7 @@ fn expect_conversion(rule: Rule, cuts: [F64], scale: F64, shift: F64, found: Rul
   expect [rule.low, rule.high].map(x => scale * x + shift).sorted() == [found.low, found.high]
   for k, node in rule.nodes {
     expect found.mean(y => F64(Int(y == scale * node + shift))) == rule.weights[k]
-    expect cuts.all(cut => (node == cut) == (scale * node + shift == scale * cut + shift))
+    expect cuts.map(cut => scale * cut + shift).has(scale * node + shift) == cuts.has(node)
   }
 }
 
@@ -179,6 +260,8 @@ test "any conversion gives a sound rule or is refused" (
   (low, high) = (values.min() else return, values.max() else return)
   cuts = copy places.filter(x => low <= x <= high).first_items(2)
   rule = from_sample(values, 6, Options { cuts, ends: each(Ends.all) })
+  expect convert(rule, 1.0, 0.0) == rule
+
   found = convert(rule, scale, shift) catch _ { return }
   expect_conversion(rule, cuts, scale, shift, found)
   expect sparse_grid([found], min(found.degree, 3)).weights.sum().is_near(1.0, 1e-9)
