@@ -116,6 +116,8 @@ The proofs about `from_density` cover any density: proved.stet passes it one tha
 
 The last three let a value be left out if its weight is under 1e-290 of the heaviest, since its share may underflow.
 
+**A whole sample's rule, as it's built, cut or uncut.** Its nodes are finite and strictly increase within their bands' edges and the rule's range, each has a finite, positive weight, and a fixed end is exactly a node. That's proved outright, with no check of the rule as it's built. It also holds of a whole band beside others that aren't.
+
 **Every grid**
 - Each point has one finite coordinate for each input, within that input's range, and no point is listed twice.
 - It's refused if there are no rules, the degree is negative, or a rule that isn't a whole sample is short of the degree. It's never refused otherwise.
@@ -129,7 +131,7 @@ Any other sample gets a rule or fails with `:nothing_verified`, and any other re
 
 ## What's checked on every call
 For any band that isn't whole, it's proved that the very nodes and weights that you get have passed these checks:
-- The nodes are finite and strictly increase within their band's edges and the rule's range, each has a finite, positive weight, and a fixed end is exactly a node. That's checked for a whole band too, and from each band to the next.
+- The nodes are finite and strictly increase within their band's edges and the rule's range, each has a finite, positive weight, and a fixed end is exactly a node. That they increase from each band to the next is checked for a density, and proved outright for a sample.
 - No node of a density is on a cut, unless it's a fixed end.
 - The band is verified at each degree up to the one that it reports. That's against its part of your sample at your tolerance, or against the density's integrated moments at half of it.
 

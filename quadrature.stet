@@ -120,6 +120,11 @@ pub fn from_weighted_sample(
     succeeds and result.outcome is :whole_sample
   }
 
+  // `rule_for_sample` tests this as it runs, but a whole sample's proof doesn't rest on that test.
+  claim before rule.rule_for_sample(sample: given) {
+    given.low().is_finite() and given.high().is_finite()
+  }
+
   check_request(count, options)
   cuts = Cuts.new(options.cuts)
   sample = Sample.new(values, weights)

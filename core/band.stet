@@ -108,7 +108,7 @@ pub fn Request.uncut(count: Size, ends: Ends, low: F64, high: F64, tolerance: F6
   Request { count, ends, low, high, tolerance, edges: Edges { low, high } }
 }
 
-fn Request.fits_edges(self) -> Bool {
+internal fn Request.fits_edges(self) -> Bool {
   (if @ends.fixes_low { @edges.low == @low } else { @edges.low <= @low })
     and (if @ends.fixes_high { @high == @edges.high } else { @high <= @edges.high })
 }
@@ -135,9 +135,9 @@ pub fn frame_of(sample: Sample) -> Frame {
 }
 
 // Returns the band that has a node for each of a sample's points.
-pub fn whole_band(points: [Point], request: Request) -> Band {
-  // As a `proved require`, this would make every importer prove much of the package again.
-  require is_well_formed(points, points.size, request) and request.fits_edges()
+internal fn whole_band(points: [Point], request: Request) -> Band {
+  // If this function were `pub`, every importer would have to prove this again.
+  proved require is_well_formed(points, points.size, request) and request.fits_edges()
 
   Band {
     low: request.edges.low,
@@ -345,7 +345,7 @@ fn Polynomials.candidate(self, size: Size) -> List<Point>? {
   points
 }
 
-fn is_well_formed(points: [Point], size: Size, request: Request) -> Bool {
+internal fn is_well_formed(points: [Point], size: Size, request: Request) -> Bool {
   Request { ends, low, high, .. } = request
   if points.size != size or size == 0 { return false }
   if ends.fixes_low and points[0].at != low { return false }

@@ -62,10 +62,17 @@ pub spec fn is_division(runs: [Run], sample: Sample, cuts: [F64]) -> Bool {
 // edges.
 pub spec fn is_band(run: Run, sample: Sample, cuts: [F64]) -> Bool {
   points = sample.points[..]
-  run.start < run.end <= points.size
+  encloses(run, sample)
     and is_uncut(run.edges.low, run.edges.high, cuts)
     and share_a_band(points[run.start].at, points[run.end - 1].at, cuts)
     and (run.end == points.size or not share_a_band(points[run.start].at, points[run.end].at, cuts))
+}
+
+// True if the run's edges are around its points, and within the sample's range.
+pub spec fn encloses(run: Run, sample: Sample) -> Bool {
+  run.start < run.end <= sample.points.size
+    and sample.low() <= run.edges.low <= sample.points[run.start].at
+    and sample.points[run.end - 1].at <= run.edges.high <= sample.high()
 }
 
 fn Cuts.run_from(self, start: Size, sample: Sample) -> Run {

@@ -4,10 +4,10 @@ part rule_lemmas
 
 import ./band {
   Band, Edges, Outcome, Request, answers, band_for_sample, frame_of, gaussian_degree,
-  is_largest_verified, largest_rule, whole_band,
+  is_largest_verified, is_well_formed, largest_rule, whole_band,
 }
 import ./conversion { Conversion }
-import ./cuts { Cuts, Run, avoids, is_division, is_uncut, share_a_band, sizes_of }
+import ./cuts { Cuts, Run, avoids, encloses, is_division, is_uncut, share_a_band, sizes_of }
 import ./ends { Ends }
 import ./jacobi { Point }
 import ./moments { Target }
@@ -104,8 +104,7 @@ pub fn Rule.integral<E>(self, model: fn(F64) -> F64 fails E) -> F64 fails E {
   @total_weight * @mean(model)
 }
 
-// Joins the bands, which are in order.
-pub fn join(
+fn join(
   take bands: List<Band>,
   range: Edges,
   ends: Ends,
@@ -113,14 +112,7 @@ pub fn join(
   total_weight: F64,
   origin: Origin,
 ) -> Rule {
-  require bands.size > 0
-  require are_in_order(bands)
-  require every k, band in bands {
-    range.low <= band.low and band.high <= range.high and band.ends == ends.of_band(k, bands.size)
-  }
-
-  require bands[0].low == range.low or not ends.fixes_low
-  require bands[bands.size - 1].high == range.high or not ends.fixes_high
+  proved require are_in_order(bands) and fit_range(bands, range, ends)
   claim identical(result.bands, old bands)
     and result.nodes.size == (old bands).sum(band => band.count)
   claim result.low == range.low and result.high == range.high
@@ -152,13 +144,30 @@ pub fn converted(rule: Rule, conversion: Conversion) -> Rule {
   if not are_in_order(bands) or rule.lands_on_a_cut(conversion) { fail Problem.nodes_collide }
   if not bands.all(band => band.leeway >= 0.0) { fail Problem.too_coarse }
 
-  join(bands, range, conversion.ends(rule.ends), rule.tolerance, rule.total_weight, rule.origin)
+  ends = conversion.ends(rule.ends)
+  check_joinable(bands, range, ends)
+  join(bands, range, ends, rule.tolerance, rule.total_weight, rule.origin)
 }
 
 fn are_in_order(bands: [Band]) -> Bool {
   every k in 1..bands.size {
     bands[k - 1].points[bands[k - 1].count - 1].at < bands[k].points[0].at
   }
+}
+
+// True if the bands are within the range, and the outer ones have its fixed ends.
+fn fit_range(bands: [Band], range: Edges, ends: Ends) -> Bool {
+  bands.size > 0
+    and (bands[0].low == range.low or not ends.fixes_low)
+    and (bands[bands.size - 1].high == range.high or not ends.fixes_high)
+    and every k, band in bands {
+      range.low <= band.low and band.high <= range.high and band.ends == ends.of_band(k, bands.size)
+    }
+}
+
+// For a sample's bands this is proved, and for others it's checked.
+fn check_joinable(bands: [Band], range: Edges, ends: Ends) {
+  require are_in_order(bands) and fit_range(bands, range, ends)
 }
 
 fn Rule.lands_on_a_cut(self, conversion: Conversion) -> Bool {
@@ -246,11 +255,14 @@ pub fn rule_for_sample(sample: Sample, cuts: Cuts, count: Int, ends: Ends, toler
     }
 
     invariant every i, band in bands { fits_run(band, sample, runs[i], counts[i]) }
+    invariant every i, band in bands { band.ends == ends.of_band(i, runs.size) }
 
     bands.push(band_for_run(sample, run, counts[k], ends.of_band(k, runs.size), tolerance))
   }
 
+  prove serves_sample(bands, sample, cuts, count, ends, tolerance)
   range = Edges { low: sample.low(), high: sample.high() }
+  proof runs_are_joinable(bands, sample, runs, counts, cuts.places, ends)
   built = join(bands, range, ends, tolerance, sample.total_weight, :sample)
   proof counts_add_up(built, counts)
   proof whole_bands_add_up(built, sample, runs, counts, cuts.places)
@@ -337,6 +349,9 @@ spec fn is_largest_for(band: Band, own: Sample, request: Request) -> Bool {
 // The nodes stay between the run's own least and greatest values, which keeps them off the cuts.
 fn band_for_run(sample: Sample, run: Run, count: Size, ends: Ends, tolerance: F64) -> Band {
   require run.end <= sample.points.size and 1 <= count <= run.end - run.start
+  proved require sample.low().is_finite() and sample.high().is_finite() and encloses(run, sample)
+  proved require run.start == 0 or not ends.fixes_low
+  proved require run.end == sample.points.size or not ends.fixes_high
   claim succeeds or (fails Problem.nothing_verified and count < run.end - run.start)
   claim if succeeds { serves_run(result, sample, run, count, ends, tolerance) }
   claim if succeeds { fits_run(result, sample, run, count) }
@@ -352,6 +367,8 @@ fn band_for_run(sample: Sample, run: Run, count: Size, ends: Ends, tolerance: F6
 
 // `own` has the same points, with weights that add up to 1.
 fn band_for_points(points: [Point], own: Sample, request: Request) -> Band {
+  proved require is_well_formed(points, points.size, request) and request.fits_edges()
+
   if points.size <= request.count {
     whole_band(points, request)
   } else {
@@ -390,6 +407,7 @@ pub fn rule_for_density(
     bands.push(largest_rule(sample, target, request))
   }
 
+  check_joinable(bands, range, ends)
   built = join(bands, range, ends, tolerance, total, :density)
   proof counts_add_up(built, requests.map(request => Int(request.count)))
   built

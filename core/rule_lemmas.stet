@@ -27,6 +27,22 @@ spec fn fits_run(band: Band, sample: Sample, run: Run, count: Int) -> Bool {
     }
 }
 
+proof fn runs_are_joinable(
+  bands: [Band],
+  sample: Sample,
+  runs: [Run],
+  counts: [Int],
+  cuts: [F64],
+  ends: Ends,
+) {
+  require is_division(runs, sample, cuts), runs.size == bands.size, counts.size == runs.size
+  require bands.size <= Size.max_items()
+  require every k, band in bands { fits_run(band, sample, runs[k], counts[k]) }
+  require every k, band in bands { band.ends == ends.of_band(k, bands.size) }
+  claim are_in_order(bands)
+  claim fit_range(bands, Edges { low: sample.low(), high: sample.high() }, ends)
+}
+
 proof fn counts_add_up(rule: Rule, counts: [Int]) {
   require counts.size == rule.bands.size, rule.nodes.size == rule.bands.sum(band => band.count)
   require every k, band in rule.bands { fits_count(band, counts[k]) }
