@@ -5,6 +5,7 @@ pub module
 
 import ./core/band { Edges }
 import ./core/conversion { Conversion }
+import ./core/conversion_spec { is_converted, keeps_off_cuts }
 import ./core/cuts { Cuts }
 import ./core/density_bands { Integrator }
 import ./core/ends
@@ -194,6 +195,19 @@ pub fn from_density<E>(
 // Returns the rule for scale * x + shift. Each node keeps its weight, and the total weight is the
 // same, even for a density. A negative scale reverses the order of the nodes and of the bands.
 pub fn convert(original: Rule, scale: F64, shift: F64) -> Rule fails Problem {
+  claim if succeeds { is_converted(result, original, scale, shift) }
+
+  // Rounding never puts a node on a cut beside it, where the model may jump.
+  claim if succeeds { keeps_off_cuts(original, scale, shift) }
+
+  claim if not scale.is_finite() {
+    fails Problem.bad_scale
+  } else if not shift.is_finite() {
+    fails Problem.bad_shift
+  } else {
+    succeeds or fails Problem.overflow or fails Problem.nodes_collide or fails Problem.too_coarse
+  }
+
   if not scale.is_finite() { fail Problem.bad_scale }
   if not shift.is_finite() { fail Problem.bad_shift }
 

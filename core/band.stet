@@ -1,6 +1,7 @@
 // One band of a rule, and the search for the largest one that passes verification.
 
 import ./conversion { Conversion }
+import ./conversion_spec { is_converted_band }
 import ./ends { Ends, pin }
 import ./frame { Frame }
 import ./jacobi { Point, Step, gaussian_points }
@@ -74,6 +75,11 @@ pub spec fn answers(band: Band, request: Request) -> Bool {
 
 // Returns the same band in other units.
 internal fn Band.converted(self, conversion: Conversion) -> Band {
+  claim succeeds or fails Problem.overflow or fails Problem.nodes_collide
+  claim if succeeds {
+    is_converted_band(result, self, conversion.scale, conversion.shift)
+  }
+
   Edges { low, high } = conversion.edges(@low, @high)
   points = conversion.points(@points)
   if not points.all(point => point.at.is_finite()) { fail Problem.overflow }

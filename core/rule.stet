@@ -7,6 +7,7 @@ import ./band {
   is_largest_verified, is_well_formed, largest_rule, whole_band,
 }
 import ./conversion { Conversion }
+import ./conversion_spec { are_converted_bands, is_converted, keeps_off_cuts, rule_follows_bands }
 import ./cuts { Cuts, Run, avoids, encloses, is_division, is_uncut, share_a_band, sizes_of }
 import ./ends { Ends }
 import ./jacobi { Point }
@@ -117,6 +118,7 @@ fn join(
     and result.nodes.size == (old bands).sum(band => band.count)
   claim result.low == range.low and result.high == range.high
   claim result.ends == ends and identical(result.tolerance, tolerance)
+  claim identical(result.total_weight, total_weight)
 
   (nodes, weights) = nodes_and_weights(bands)
   degrees = bands.filter_map(band => if band.outcome is :whole_sample { none } else { band.degree })
@@ -138,15 +140,28 @@ fn join(
 
 // Returns the same rule in other units.
 pub fn converted(rule: Rule, conversion: Conversion) -> Rule {
+  claim succeeds
+    or fails Problem.overflow
+    or fails Problem.nodes_collide
+    or fails Problem.too_coarse
+  claim if succeeds {
+    is_converted(result, rule, conversion.scale, conversion.shift)
+  }
+
+  claim if succeeds { keeps_off_cuts(rule, conversion.scale, conversion.shift) }
+
   size = rule.bands.size
   bands = List.filled_by(size, k => rule.bands[conversion.source(k, size)].converted(conversion))
+  prove are_converted_bands(bands, rule.bands, conversion.scale, conversion.shift)
   range = conversion.edges(rule.low, rule.high)
   if not are_in_order(bands) or rule.lands_on_a_cut(conversion) { fail Problem.nodes_collide }
   if not bands.all(band => band.leeway >= 0.0) { fail Problem.too_coarse }
 
   ends = conversion.ends(rule.ends)
   check_joinable(bands, range, ends)
-  join(bands, range, ends, rule.tolerance, rule.total_weight, rule.origin)
+  built = join(bands, range, ends, rule.tolerance, rule.total_weight, rule.origin)
+  proof rule_follows_bands(built, rule, conversion.scale, conversion.shift)
+  built
 }
 
 fn are_in_order(bands: [Band]) -> Bool {
