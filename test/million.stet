@@ -31,6 +31,12 @@ fn main() {
     if not (cut.integral(x => (x - 2.0).clamp(0.0, 8.0)) / layer).is_near(1.0, 1e-9) {
       panic("the layer is off with {cuts.size} cuts")
     }
+
+    // The same layer, by what's left of a limit of 50, in cents.
+    left = quadrature.convert(cut, -100.0, 5000.0)
+    if not (left.integral(y => (4800.0 - y).clamp(0.0, 800.0)) / layer).is_near(100.0, 1e-7) {
+      panic("the converted layer is off with {cuts.size} cuts")
+    }
   }
 
   even = quadrature.from_density(_ => 1.0, 0.0, 1.0, 300)
