@@ -30,6 +30,7 @@ demo/main.stet is a longer example.
 | `from_sample(values, count)` | The Gaussian rule of `count` nodes for a sample |
 | `from_weighted_sample(values, weights, count)` | The same, with a weight for each value |
 | `from_density(density, low, high, count)` | The same for a function, whose integral needn't be 1. `low` and `high` may be infinite |
+| `convert(rule, scale, shift)` | The rule for scale × x + shift, without the data |
 | `sparse_grid(rules, degree)` | A grid for independent inputs that's right up to that total degree. Give each rule `degree / 2 + 1` nodes, or one more if it has fixed ends |
 | `rule.mean(model)`, `grid.mean(model)` | The model's average. To run it some other way, use `rule.nodes` or `grid.points`, and their `weights` |
 | `rule.integral(model)` | The average times `rule.total_weight` |
@@ -102,10 +103,44 @@ uncut 0.29199864, cut 0.30053082
 - **A density is integrated twice in each band,** first to see which have weight. That's some 20,000 evaluations for an easy band.
 - **A grid keeps the cuts, at a cost.** It's right for a model that's a polynomial of its degree within each combination of its inputs' bands, and has a sparse grid for each combination. So its size is multiplied by each input's number of bands: ten normal inputs at degree 5 take 221 points, about twice that with one of them cut once, and about a thousand times that with all ten. Each band needs the nodes that an uncut rule would.
 
+## Other units
+`convert` returns the rule for scale × x + shift, from any rule, cut or uncut. Each node is converted and keeps its weight, and the range and the bands' edges are converted too. The shares, degrees, outcomes and tolerance carry over. The result can go into a grid, or be converted again.
+
+```stet
+import local/quadrature
+
+fn main() {
+  celsius = quadrature.from_sample([0.0, 10.0, 10.0, 30.0], 5)
+  fahrenheit = quadrature.convert(celsius, 1.8, 32.0)
+  Console.print("{fahrenheit.nodes} with {fahrenheit.weights}, of {fahrenheit.total_weight}")
+
+  even = quadrature.from_density(_ => 1.0, 0.0, 1.0, 3)
+  wide = quadrature.convert(even, 4.0, 2.0)
+  Console.print("{wide.low} to {wide.high}: {wide.integral(x => x).to_fixed(4)}")
+}
+```
+```text
+[32, 50, 86] with [0.25, 0.5, 0.25], of 4
+2 to 6: 4.0000
+```
+
+- **The total weight doesn't change,** even for a density, since it's the same data under new labels. So the integral above is 4, where a density of 1 from 2 to 6 would give 16. If you want that, multiply by the size of the scale.
+- **A negative scale turns the rule around,** as in `convert(cost, -1.0, price)`. The nodes and bands are still in increasing order, so a fixed low end becomes a fixed high end.
+- **Convert your model's thresholds** as `scale * cut + shift`. The rule's are rounded in the same way, so values that were on a cut are still exactly on it.
+
+A conversion never merges nodes or lowers a degree. It fails instead:
+
+| Problem | Meaning |
+|-|-|
+| `:bad_scale`, `:bad_shift` | That one isn't a finite number |
+| `:overflow` | A node, or an edge or end that was finite, is too large for an F64 |
+| `:nodes_collide` | Rounding or a scale of 0 would put a node on another, on a cut, or on a density's end |
+| `:too_coarse` | Rounding would move a band's nodes by more than about a millionth of its width, and by more than the tolerance is sure to allow. Earlier conversions count toward that. So a day's seconds can become timestamps, but a band that's a millisecond wide can't, unless it's whole |
+
 ## What's proved
 The proofs about `from_density` cover any density: proved.stet passes it one that may return any number, change its answer or fail. No proof rules out a panic, or a call that never ends.
 
-**Every one-dimensional rule**
+**Every rule that's built from a sample or a density**
 - It has no more nodes than you asked for, or than the sample has distinct values.
 - Its nodes and weights are those of its bands, in order. Without cuts, it has one band.
 - A band of n nodes has degree 2n − 1, less one for each of its fixed ends unless it's whole. The only exception is a limited band of the fewest nodes possible, which may have degree 0. The rule's degree and outcome follow from its bands' as described above.
@@ -116,7 +151,12 @@ The proofs about `from_density` cover any density: proved.stet passes it one tha
 
 The last three let a value be left out if its weight is under 1e-290 of the heaviest, since its share may underflow.
 
-**A whole sample's rule, as it's built, cut or uncut.** Its nodes are finite and strictly increase within their bands' edges and the rule's range, each has a finite, positive weight, and a fixed end is exactly a node. That's proved outright, with no check of the rule as it's built. It also holds of a whole band beside others that aren't.
+**A whole sample's rule, as it's built, cut or uncut.** Its nodes are finite and strictly increase within their bands' edges and the rule's range, each has a finite, positive weight, and a fixed end is exactly a node. That's proved outright, and doesn't rest on a check at run time. It also holds of a whole band beside others that aren't.
+
+**Every converted rule**
+- Its nodes are exactly `scale * x + shift` of the original's, as F64s compute that, each with the same weight. A negative scale reverses them and the bands, and swaps the fixed ends.
+- Its finite ends and edges follow the same formula, and stay finite. Infinite ones stay infinite.
+- Its degree, outcome, tolerance and total weight are the original's, and so are each band's share, count, degree and outcome.
 
 **Every grid**
 - Each point has one finite coordinate for each input, within that input's range, and no point is listed twice.
@@ -126,16 +166,19 @@ The last three let a value be left out if its weight is under 1e-290 of the heav
 - too small a count for the fixed ends or the bands, a tolerance that isn't between 0 and 1, or a cut that's NaN
 - a sample with a value that isn't finite, a weight that's negative, missing or not finite, or no weight at all
 - for a density, a `low` that isn't below `high`, a fixed end that's infinite, a break that's NaN, or a count above `max_splits`
+- a scale or a shift that isn't finite, and the problem says which
 
-Any other sample gets a rule or fails with `:nothing_verified`, and any other request for a density passes those checks. Without cuts, it gets as far as being integrated.
+Any other sample gets a rule or fails with `:nothing_verified`, and any other request for a density passes those checks. Without cuts, it gets as far as being integrated. Any other conversion gets a rule, or fails with `:overflow`, `:nodes_collide` or `:too_coarse`.
 
 ## What's checked on every call
-For any band that isn't whole, it's proved that the very nodes and weights that you get have passed these checks:
+For any band that's built and isn't whole, it's proved that the very nodes and weights that you get have passed these checks:
 - The nodes are finite and strictly increase within their band's edges and the rule's range, each has a finite, positive weight, and a fixed end is exactly a node. That they increase from each band to the next is checked for a density, and proved outright for a sample.
 - No node of a density is on a cut, unless it's a fixed end.
 - The band is verified at each degree up to the one that it reports. That's against its part of your sample at your tolerance, or against the density's integrated moments at half of it.
 
 It's also proved that no larger rule for that band, up to its share of the nodes, would have passed the same checks in that call.
+
+A converted rule's nodes are checked to be finite and to strictly increase, and none may have landed on an edge of its band that was inside the range. It's proved that no conversion gets past those checks, and that its nodes are then within their bands and its range, with a fixed end exactly a node. Its moments aren't verified again.
 
 ## What's only tested
 All of the arithmetic is, against textbook rules, closed forms and exact sums:
@@ -146,4 +189,5 @@ All of the arithmetic is, against textbook rules, closed forms and exact sums:
 - Building the rules that are checked, and so that ordinary data gets the rule that was asked for.
 - That asking for fewer nodes wouldn't get you a larger rule than a limited one. Each count integrates a density differently, so there it might, at a tolerance near rounding or when `max_splits` is barely enough.
 - That a density is integrated accurately, is only evaluated within its range, and is refused if it's seen to be negative or infinite. Sound formulas break down within about 1e-10 of an end, a break, a cut or 0. So such a value may be ignored there, but only if the weight that's seen as close is under about 1e-8 of the whole (of its band's, with cuts), or under your tolerance. The rise of a pole isn't seen where its formula is bad all the way in.
+- That a conversion is refused if its rounding would make a degree untrue, or would put a node on a cut at an end of the range, and that ordinary conversions aren't refused.
 - That a grid reaches its degree in each combination of bands. That follows from its one-dimensional rules, and isn't checked again at run time. Its negative weights cost digits as the inputs grow: 40 inputs at degree 7 are tested to about 3e-9.
