@@ -138,13 +138,16 @@ A conversion never merges nodes or lowers a degree. It fails instead:
 | `:too_coarse` | Rounding would move a band's nodes by more than about a millionth of its width, and by more than the tolerance is sure to allow. Earlier conversions count toward that. So a day's seconds can become timestamps, but a band that's a millisecond wide can't, unless it's whole |
 
 ## What's proved
+The proofs are about a rule's shape, its labels and what's refused. That its averages are right isn't proved: the next two sections say how that's checked and tested.
+
 The proofs about `from_density` cover any density: proved.stet passes it one that may return any number, change its answer or fail. No proof rules out a panic, or a call that never ends.
 
 **Every rule that's built from a sample or a density**
 - It has no more nodes than you asked for, or than the sample has distinct values.
 - Its nodes and weights are those of its bands, in order. Without cuts, it has one band.
-- A band of n nodes has degree 2n − 1, less one for each of its fixed ends unless it's whole. The only exception is a limited band of the fewest nodes possible, which may have degree 0. The rule's degree and outcome follow from its bands' as described above.
-- The nodes are shared as described above. If the rule is labeled `:as_requested`, it has all of them. If a band is labeled as limited, its degree is lower than its share of them would give. A sample's rule is never `:limited_by_density`, and a density's is never `:whole_sample`.
+- A band of n nodes reports degree 2n − 1, less one for each of its fixed ends unless it's whole. The only exception is a limited band of the fewest nodes possible, which may report degree 0. The rule's degree and outcome follow from its bands' as described above.
+- The nodes are dealt to the bands as described above. A rule labeled `:as_requested` has all that you asked for. A band labeled as limited reports a lower degree than the nodes that it was dealt would give.
+- A sample's rule is never `:limited_by_density`, and a density's is never `:whole_sample`.
 - No cut lies inside a band. In a sample's rule, each node is in the same band as a value that has weight, and each such value is in the same band as a node.
 - `rule.low` and `rule.high` are the density's own ends, or the least and greatest of the sample's values that have weight.
 - A sample with no more distinct values than `count` gets a `:whole_sample` rule, and the nodes of such a rule are exactly the values that have weight.
@@ -162,13 +165,15 @@ The last three let a value be left out if its weight is under 1e-290 of the heav
 - Each point has one finite coordinate for each input, within that input's range, and no point is listed twice.
 - It's refused if there are no rules, the degree is negative, or a rule that isn't a whole sample is short of the degree. It's never refused otherwise.
 
-**Input that makes no sense never gets a rule.** That's:
+A grid's weights, and that it has the points that it needs, are only tested.
+
+**These inputs never get a rule**
 - too small a count for the fixed ends or the bands, a tolerance that isn't between 0 and 1, or a cut that's NaN
 - a sample with a value that isn't finite, a weight that's negative, missing or not finite, or no weight at all
 - for a density, a `low` that isn't below `high`, a fixed end that's infinite, a break that's NaN, or a count above `max_splits`
 - a scale or a shift that isn't finite, and the problem says which
 
-Any other sample gets a rule or fails with `:nothing_verified`, and any other request for a density passes those checks. Without cuts, it gets as far as being integrated. Any other conversion gets a rule, or fails with `:overflow`, `:nodes_collide` or `:too_coarse`.
+Other input isn't proved to get a rule, unless it's a whole sample. Any other sample can only fail with `:nothing_verified`, and any other conversion with `:overflow`, `:nodes_collide` or `:too_coarse`. Any other density gets past the checks in this list, but may be refused later.
 
 ## What's checked on every call
 For any band that's built and isn't whole, it's proved that the very nodes and weights that you get have passed these checks:
@@ -176,17 +181,18 @@ For any band that's built and isn't whole, it's proved that the very nodes and w
 - No node of a density is on a cut, unless it's a fixed end.
 - The band is verified at each degree up to the one that it reports. That's against its part of your sample at your tolerance, or against the density's integrated moments at half of it.
 
-It's also proved that no larger rule for that band, up to its share of the nodes, would have passed the same checks in that call.
+It's also proved that you get the largest rule that passed, of those that the call builds for that band: one of each size, up to the nodes that it was dealt. That doesn't mean that no larger rule exists.
 
-A converted rule's nodes are checked to be finite and to strictly increase, and none may have landed on an edge of its band that was inside the range. It's proved that no conversion gets past those checks, and that its nodes are then within their bands and its range, with a fixed end exactly a node. Its moments aren't verified again.
+A converted rule's nodes are checked to be finite and to strictly increase, and none may be rounded onto a cut beside it that's inside the range. It's proved that no conversion gets past those checks, and that its nodes are then within their bands and its range, with a fixed end exactly a node. Its moments aren't verified again.
 
 ## What's only tested
-All of the arithmetic is, against textbook rules, closed forms and exact sums:
+All of the arithmetic is only tested, against textbook rules, closed forms and exact sums. REVIEWS.md has the cases where it was found to go wrong.
 - Each value's share of a sample's weight, and so a whole sample's weights.
 - Each band's share of the weight, and that its edges are the nearest cuts.
 - Which of a density's bands have weight, and so that none of those goes without a node.
 - The moments that verification compares, how much error it allows, and its comparison of running totals.
 - Building the rules that are checked, and so that ordinary data gets the rule that was asked for.
+- The sums in `mean` and `integral`, for a rule or a grid.
 - That asking for fewer nodes wouldn't get you a larger rule than a limited one. Each count integrates a density differently, so there it might, at a tolerance near rounding or when `max_splits` is barely enough.
 - That a density is integrated accurately, is only evaluated within its range, and is refused if it's seen to be negative or infinite. Sound formulas break down within about 1e-10 of an end, a break, a cut or 0. So such a value may be ignored there, but only if the weight that's seen as close is under about 1e-8 of the whole (of its band's, with cuts), or under your tolerance. The rise of a pole isn't seen where its formula is bad all the way in.
 - That a conversion is refused if its rounding would make a degree untrue, or would put a node on a cut at an end of the range, and that ordinary conversions aren't refused.
