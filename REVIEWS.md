@@ -37,3 +37,37 @@ All of it went through programs that import the package, and that aren't committ
 - 2,000 densities of seven families, moved, scaled and cut, against their exact shares. All but one of the rules were right. That one, a lognormal with σ = 10 that starts inside the range with no break, had a share off by 0.2%. It has about that much weight within an F64 of its start, where README.md says that a peak can be missed. The 45 refusals were shapes as steep as the Weibull above, and one fixed end in an empty band.
 - 620 staircase densities (bug 2), samples of up to 100 million values (bug 1), and grids of up to 300 inputs or degree 3,999 (bug 3). Converting the inputs didn't make a grid larger.
 - 10,000 calls made of extreme numbers, such as ±0, 5e-324, the largest F64 and infinite cuts. None panicked or hung, and each rule came back the same at a scale of 1, could be mirrored, and went into a grid.
+
+## 2027-01-08, a second review, at 6b6f7db
+The code is as it was in the review above, so I looked elsewhere, and didn't try its bugs again.
+
+### Bugs, worst first
+1. **In small units, a density loses a peak with no warning.**
+   - Input: `from_density(x => peak(x, 1e-14) + peak(x, 1e-13), 0.0, F64.infinity(), 4)`, where `peak(x, m)` is `(-((x - m) / (0.02 * m)).powi(2) / 2.0).exp() / (0.02 * m)`. Those could be gamma-ray lines at 62 and 620 keV, in joules.
+   - Right answer: a total weight of 2√(2π) = 5.0133 and a mean of 5.5e-14, since the peaks weigh the same. README.md only lets a peak be missed if it's narrower than about a hundredth of its distance from 0. Here σ is 2% of that, and the width at half height is 4.7%. NOTES.md says that a detail this close to 0 is found if it's 4 times higher than the trend.
+   - The program gives 2.5066 and 1e-13, `:as_requested` at degree 7, with every node on the upper peak. It's right with 10 nodes, with a high end of 2e-13, or with the peaks at 1 and 10.
+   - Of 200 such pairs, with the lower peak between 1e-20 and 1e-12, 57 got a wrong total. With σ at 3%, 12 did, and at 4%, none. Between 1e-6 and 1e6, none did.
+2. **Bursty timestamps get a fraction of their nodes, though their rounding should be forgiven.**
+   - Input: `from_sample(List.filled_by(1000, k => 1.7e9 + F64(1000 / (k + 1))), 10)`, which is whole seconds over 17 minutes. Or `from_sample(List.filled_by(200, k => 1.7e12 + F64(k / 100 * 60_000 + k % 100)), 8)`, which is two bursts of milliseconds, a minute apart.
+   - Right answer: 10 nodes at degree 19, and 8 at degree 15, as requested. README.md says that for timestamps, the nodes' rounding is forgiven up to a millionth of the range, and these F64s are only 2e-10 and 4e-9 of it apart. Building without the offset, and adding it with `convert`, gives those rules.
+   - The program gives 3 nodes at degree 5, and 4 at degree 7, `:limited_by_rounding`. Asked for 15, the first sample gets 14. Asked for just 3, the second gets 2.
+3. **A pole that has its break is refused if a cut is a rounding error away.**
+   - Input: `from_density(x => 1.0 / (x - 0.3).abs().sqrt(), 0.0, 1.0, 4, Options { breaks: [0.3], cuts: [3.0 * 0.1] })`.
+   - Right answer: two bands with shares of 0.39564 and 0.60436, and a total of 2(√0.3 + √0.7) = 2.76877, as with a cut at 0.3 or at 0.3 + 1e-14. NOTES.md lets a density be infinite at its breaks, and `from_density` says that it isn't evaluated there. This isn't the owner's case of two cuts with no F64 between them: there's one cut, and both bands are wide.
+   - The program evaluates the density at the break, and fails with `:bad_density(0.3)`. So it does with both places as breaks, and no cut.
+
+### Known gaps that could hurt a user, for the owner to decide
+README.md or NOTES.md allows each of these.
+- **Chebyshev's weight is refused at about half of all widths.** 1 / √(a² − x²) from −a to a, with 5 nodes, gets `:not_integrable` for a = 25, and for 140 of the whole numbers up to 300. Another 11 get a limited rule. Written as 1 / √((a − x)(a + x)), all 300 are right, but nothing tells a user to try that.
+- **A computed cut that just misses an end spoils the whole rule.** From 0 to 0.9, with cuts at 0.3, 0.6 and `3.0 * 0.3`, and 22 nodes, x (0.9 − x) gets `:not_integrable`. A density of 1 gets degree 0, so even a grid of degree 1 refuses it. With 0.9 as the last cut, both get degree 13.
+- **So does a band that's constant but for rounding.** The hundred sums `F64(i) * 0.1 + F64(j) * 0.1` of two digits, cut at 0.55 and 0.65, with 4 nodes, get degree 0.
+- **A small step near 0 is lost with no warning.** A density of 2 below 1e-10, 1 from there to 1e-8, and then 0 to infinity, gets a total of 1e-8 for 1.01e-8 with one node, `:as_requested`. With two it's right.
+- **A slow tail with `sin` in it is refused.** (sin(x) / x)⁴ on the whole line gets `:bad_density` at −9e15, where Stet's `sin` turns NaN. With `sin_full_range` it gets its rule.
+
+### What I tried
+All of it went through programs that import the package, and that aren't committed. The package never panicked or hung.
+- 900 mixtures of boxes, ramps, poles and power tails, at scales from 1e-12 to 1e9, with cuts and fixed ends, against each band's exact moments up to degree 5. None was refused or wrong, or reported a moment that's infinite. 2,000 pairs of narrow peaks gave bug 1.
+- 6,000 samples of 14 kinds, such as mostly zeros, small whole numbers, tight clusters and heavy tails, some with very uneven weights, against direct sums. None was refused or wrong, but 57 of some 430 samples of skewed millisecond timestamps were limited (bug 2).
+- 665 grids of 2 to 6 inputs, up to degree 9, with lognormals, rare events, constants and far fixed ends. Each matched its rules' moments to 2e-9 on 25 random monomials.
+- Cuts and breaks a few F64s from each other or from an end (bug 3), and poles with no break, which were right or refused.
+- Sizes: densities with 400 nodes, 4,000 cuts or 10,000 breaks, and grids with a million combinations of bands or 18 two-valued inputs. None took 10 s. Without breaks, a histogram of 3,000 bins was right, and one of 10,000 got `:not_integrable` at the default `max_splits`.
