@@ -1,7 +1,7 @@
 # Notes
 
 ## Open questions about the spec
-- **Should a conversion that rounding spoils give a smaller rule?** It's refused, since each node has to keep its weight and the degrees have to carry over, and rules 1, 4 and 8 still hold. So a whole sample of 0.3 and 0.1 + 0.2 can't be shifted by 32, and a scale of 0 is refused for any rule of two or more nodes. Merging nodes, or lowering the degree, would give those a rule.
+None.
 
 ## Rules that must always hold
 1. My model is never run outside my data's range, or twice at one value: a rule's nodes strictly increase within that range, and a grid's points are distinct and within their inputs' ranges.
@@ -12,6 +12,8 @@
 6. An endpoint that I fix is a node, exactly.
 7. Input that makes no sense is refused, and never turned into a rule.
 8. No node strays from its band, and no band with weight goes without one. A node is only on a cut if it's a fixed end, or stands for the sample's values that are.
+9. A rule that's labeled as requested has my data's weight where my data has it, whatever the units.
+10. I'm only refused, or given fewer nodes, for rounding that really breaks the rule.
 
 ## Other rules
 ### Decided by the owner
@@ -27,6 +29,7 @@
 - **An input that's constant but for rounding is used whole in a grid,** so each input such as [0.3, 0.1 + 0.2] doubles the points.
 - **One band that can't be weighed fails the whole call,** since not even degree 0 would be true there. So a band where a formula is mostly rounding, far out in a tail or very close to a pole, can get `:not_integrable` or `:bad_density`, where the uncut density gets a rule.
 - **A density is refused if it has weight between two cuts that have no F64 between them,** such as 0.3 and 0.1 + 0.2. That band's node would have to lie on a cut, so the call fails with `:nothing_verified`.
+- **A conversion that rounding spoils is refused,** and doesn't give a smaller rule, since each node has to keep its weight and the degrees have to carry over. So a whole sample of 0.3 and 0.1 + 0.2 can't be shifted by 32, and a scale of 0 is refused for any rule of two or more nodes.
 
 ### The rest
 - A value whose weight is 0, or too small a share of the total for an F64, isn't part of the sample or of its range.
