@@ -2,7 +2,7 @@
 
 import math { pi }
 import quadrature { Options, from_density }
-import ./checks { expect_exact }
+import ./checks { expect_exact, expect_near }
 
 const infinity = F64.infinity()
 
@@ -155,4 +155,18 @@ test "a finite range shows any peak that's a thousandth of it wide" (place: u16)
   options = Options { breaks: each([], [0.9]) }
   rule = from_density(x => 1.0 + box(x, start, 1e-3), 0.0, 1.0, 1, options)
   expect rule.total_weight.is_near(2.0, 2e-9)
+}
+
+fn peak(x: F64, place: F64) -> F64 {
+  (-((x - place) / (0.02 * place)).powi(2) / 2.0).exp() / (0.02 * place)
+}
+
+test "two peaks are both found in small units" {
+  unit = each(1e-14, 1e-30, 3e-22, 1e-10, 1.0, 1e6)
+  rule = from_density(x => peak(x, unit) + peak(x, 10.0 * unit), 0.0, infinity, 4)
+  expect (rule.degree, rule.outcome) == (7, :as_requested)
+  expect rule.total_weight.is_near(5.0132565, 5e-8)
+  expect rule.mean(x => x / unit).is_near(5.5, 1e-8)
+  expect rule.mean(x => (x / unit).powi(2)).is_near(50.5202, 1e-7)
+  expect_near(rule.nodes.map(x => x / unit), [0.999280, 1.803738, 9.818401, 10.217987], 5e-7)
 }
