@@ -170,3 +170,44 @@ test "two peaks are both found in small units" {
   expect rule.mean(x => (x / unit).powi(2)).is_near(50.5202, 1e-7)
   expect_near(rule.nodes.map(x => x / unit), [0.999280, 1.803738, 9.818401, 10.217987], 5e-7)
 }
+
+test "a peak that's a hundredth of its distance wide is found in any units" (place: u8, gap: u8) {
+  distance = 1e-30 * 1.2599.powi(place)
+  side = each(1.0, -1.0)
+
+  // It stands on a plateau that goes on past it, and may be much taller or only a little.
+  (plateau, height) = (2.0 * 1.03.powi(gap) * distance, each(1e4, 0.5))
+  (low, options) = [
+    (0.0, Options {}),
+    (0.3 * distance, Options {}),
+    (-infinity, Options { breaks: [side] }),
+    (0.0, Options { cuts: [side * 0.7 * distance] }),
+  ][gap % 4]
+
+  (start, end) = if side > 0.0 { (low, infinity) } else { (-infinity, -low) }
+  width = 0.0101 * distance
+  rule = from_density(
+    x => plateau * box(side * x, 0.0, plateau) + height * width * box(side * x, distance, width),
+    start,
+    end,
+    2,
+    options,
+  )
+
+  expect rule.outcome == :as_requested
+  expect (rule.total_weight / (plateau - max(low, 0.0) + height * width)).is_near(1.0, 1e-9)
+}
+
+test "a tall peak isn't lost where a formula has broken down" (place: u8) {
+  // This turns to noise below 1e-13, and then to 0.
+  noisy = from_density(x => (1.0 - (-x).exp()) / x + peak(x, 1e-30 * 1.17.powi(place)), 0.0, 1.0, 2)
+  expect noisy.total_weight.is_near(0.7965995992970531 + (2.0 * pi).sqrt(), 4e-9)
+
+  // This is negative below 7e-18, which is only forgiven if there's no weight there.
+  expect from_density(
+    x => 0.01 - (x - 0.1).powi(2) + peak(x, 1e-30 * 1.1.powi(place)),
+    0.0,
+    0.2,
+    2,
+  ) fails :bad_density(_)
+}
