@@ -39,7 +39,8 @@ None.
 - A density may be infinite at its ends, at 0, at its breaks and at the cuts. Away from those, a value that's negative or not finite fails the call, except for a NaN that follows a 0 on the way to infinity, which ends the range.
 - A density that drops to 0 on the way to infinity is taken to go on unseen if it had faded to 1e-30 of its peak or was underflowing, or if it drops in mid-slope and later turns NaN. A moment that depends on that tail is unknown, so the rule is limited or refused. A break at the drop makes it a true cutoff.
 - A density whose own integral is infinite, or doesn't settle within `max_splits`, is refused. So is a `count` above `max_splits`.
-- Within about 1e-10 of an end, a break, a cut or 0, a density is probed at each halving of the distance, down to 1e-300 or to 4e-15 of that place's size. A detail there is found if it's 4 times higher or lower than the trend.
+- Within about 1e-9 of an end, a break, a cut or 0, a density is probed at each halving of the distance, down to 1e-300 or to 4e-15 of that place's size. A detail there is found if it's 4 times higher or lower than the trend.
+- Down to 1e-31 from 0, those probes are also under a hundredth of their distance from 0 apart, and find any detail that's a millionth off the trend. But where the formula's own rounding is that large, a peak between two halvings has to be 100 times the trend.
 - Such a probe that's negative or not finite fails the call if the weight that close is over 1e-8 of its band's, and over the tolerance. That weight is the distance times the density just outside the probes, plus what closer probes find that's right on the trend or 4 times its size. So a pole whose formula breaks down all the way in is forgiven.
 - Breaks may come in any order, and those outside the range are ignored.
 - A band's edges are the nearest cuts, or the range's ends. The values on a cut have that cut as both edges.

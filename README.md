@@ -58,7 +58,7 @@ An uncut rule of n nodes has degree 2n − 1, and its weights add up to 1. **Loo
 A rule is *verified* to `rule.degree`: for each degree up to that, its averages of a power of the distance from the median, and of the Chebyshev polynomial on the data's range, match the data's to the tolerance. Its running total of weight also has to cross the data's at every node. For data far from 0, such as timestamps, the rounding of the nodes is forgiven too, up to a millionth of the range.
 
 - A Gaussian rule suits a model that's smooth between your cuts. Nodes are placed to about 1e-15 of the data's range, so remove fill values such as 1e36 first.
-- A density is only known where it's evaluated. A peak that's narrower than about a thousandth of a finite range, or a hundredth of its distance from 0 in an infinite one, can be missed unless you put a break at it. So can one that's 10^12 times farther out than any other weight. Even a break doesn't show a peak that's only a few F64s wide.
+- A density is only known where it's evaluated. A peak that's narrower than about a thousandth of a finite range, or a hundredth of its distance from 0 in an infinite one, can be missed unless you put a break at it. That holds in any units, down to 1e-30 from 0. Closer than that, a peak may have to be as wide as its distance from 0, and 4 times as high as what's around it. One that's 10^12 times farther out than any other weight can be missed too. Even a break doesn't show a peak that's only a few F64s wide.
 - A density is integrated as its formula computes it, so write large powers with logarithms, and `1 - exp(-x)` with `expm1`. A formula that overflows to 0 on the way to infinity is usually noticed, and gets a limited rule or `:not_integrable`. Short of a finite end or a break, that 0 is believed, so use infinity and not a huge number.
 - Some of a grid's weights may be negative.
 - A million values take about 0.1 s for 10 nodes, and the time grows with values × nodes. It also grows with the square of the nodes, or their cube if rounding breaks many sizes, so a thousand nodes can take a minute.
@@ -194,6 +194,6 @@ All of the arithmetic is only tested, against textbook rules, closed forms and e
 - Building the rules that are checked, and so that ordinary data gets the rule that was asked for.
 - The sums in `mean` and `integral`, for a rule or a grid.
 - That asking for fewer nodes wouldn't get you a larger rule than a limited one. Each count integrates a density differently, so there it might, at a tolerance near rounding or when `max_splits` is barely enough.
-- That a density is integrated accurately, is only evaluated within its range, and is refused if it's seen to be negative or infinite. Sound formulas break down within about 1e-10 of an end, a break, a cut or 0. So such a value may be ignored there, but only if the weight that's seen as close is under about 1e-8 of the whole (of its band's, with cuts), or under your tolerance. The rise of a pole isn't seen where its formula is bad all the way in.
+- That a density is integrated accurately, is only evaluated within its range, and is refused if it's seen to be negative or infinite. Sound formulas break down within about 1e-9 of an end, a break, a cut or 0. So such a value may be ignored there, but only if the weight that's seen as close is under about 1e-8 of the whole (of its band's, with cuts), or under your tolerance. The rise of a pole isn't seen where its formula is bad all the way in.
 - That a conversion is refused if its rounding would make a degree untrue, or would put a node on a cut at an end of the range, and that ordinary conversions aren't refused.
 - That a grid reaches its degree in each combination of bands. That follows from its one-dimensional rules, and isn't checked again at run time. Its negative weights cost digits as the inputs grow: 40 inputs at degree 7 are tested to about 3e-9.

@@ -64,6 +64,9 @@ pub const tip_shrinkage = 16.0
 const widest_of_ray = 1.0 / 24.0
 const widest_of_distance = 1.0 / 5.0
 
+// README.md promises those peaks down to 1e-30 from 0, and one that's there has a lower flank.
+const smallest_unit = 1e-31
+
 // Returns the first spans between two edges. They shrink toward both, to find weight at any scale.
 pub fn spans_between(low: F64, high: F64) -> List<Span> {
   length = high / 2.0 - low / 2.0
@@ -190,7 +193,9 @@ pub fn Span.split(self) -> List<Span>? {
     :tip(ray, far) => {
       near = max(far / tip_shrinkage, ray.closest())
       if near >= far { return none }
-      [Span.tip(ray, near)] + panels(ray, near, far, distance => distance)
+      [Span.tip(ray, near)] + panels(ray, near, far, distance => {
+        min(distance, widest_of_distance * max(ray.at(distance).abs(), smallest_unit))
+      })
     }
     :panel(ray, near, far) => {
       middle = near + (far - near) / 2.0
@@ -204,7 +209,7 @@ pub fn Span.split(self) -> List<Span>? {
 pub fn Span.can_split(self) -> Bool { @split() is not none }
 
 // Returns whether the piece can be split to look for weight, without running into its flaw. A tip
-// is fitted down to a quarter of its length, and only probed from an eighth.
+// is fitted down to a quarter of its length, so the flaw has to be well inside that.
 pub fn Piece.can_search(self) -> Bool {
   if @span is :tip(ray, far) and @flaw is some(flaw) {
     if ray.distance_to(flaw.at) > far / tip_shrinkage / 6.0 { return false }
@@ -262,24 +267,72 @@ fn tip_piece<E>(ray: Ray, far: F64, density: fn(F64) -> F64 fails E) -> Piece {
   }
 
   // The rough points have their weight at the tip's two ends, so that its width counts as an error.
-  // So does any weight that the power doesn't account for.
   rough_weight = far * outer / (second_order + 1.0)
   (stray, flaw) =
     probe_tip(ray, far, outer, distance => far * outer * (distance / far).pow(order), density)
 
-  Piece {
+  piece = Piece {
     span: :tip(ray, far),
     fine: [Point { at: ray.at(far * order / (order + 1.0)), weight: far * outer / order }],
     rough: [
-      Point { at: ray.edge, weight: rough_weight / second_order + stray },
+      Point { at: ray.edge, weight: rough_weight / second_order },
       Point { at: ray.at(far), weight: rough_weight },
     ],
     flaw,
   }
+
+  // Any weight that the power doesn't account for is an error too.
+  piece.doubting(Point { at: ray.edge, weight: stray })
+}
+
+// Returns the piece with its two opinions at least this much weight apart. Just adding it to one of
+// them could cancel a difference that they already have.
+fn Piece.doubting(take self, doubt: Point) -> Piece {
+  shortfall = @fine.sum(point => point.weight) - @rough.sum(point => point.weight)
+  if doubt.weight > shortfall.abs() {
+    @rough.push(Point { ..doubt, weight: shortfall + doubt.weight })
+  }
+
+  self
+}
+
+// A place where a tip is probed. It stands for this share of the halving of the distance that ends
+// at `inner`.
+data Probe { distance: F64, inner: F64, share: F64 }
+
+// This many steps of a halving are each just under a hundredth.
+const probes_per_halving = 70
+
+// Returns a tip's probes, from `far` to its edge. There's one at each halving of the distance, and
+// more wherever that could step over a peak that's a hundredth of its distance from 0 wide.
+fn Ray.probes(self, far: F64) -> List<Probe> {
+  ratio = 0.5.pow(1.0 / F64(probes_per_halving))
+  var probes = List<Probe>(), inner = far / 2.0
+  while inner >= @closest() {
+    is_wide = inner > max(0.01 * @at(inner).abs(), smallest_unit / 2.0)
+
+    // The tip was fitted at its first two halvings, so those need no probe.
+    count = if is_wide { probes_per_halving } else if inner < far / 4.0 { 1 } else { 0 }
+    var distance = 2.0 * inner
+    for k in 1..=count {
+      distance = if k < count { distance * ratio } else { inner }
+      probes.push(Probe { distance, inner, share: 1.0 / F64(count) })
+    }
+
+    inner /= 2.0
+  }
+
+  probes
 }
 
 // Close to an edge, rounding alone can put a formula such as 1 / (exp(x) - 1) off by a factor of 2.
 const stray_factor = 4.0
+
+// Between halvings, the probes are so many that some meet such a formula at its very worst. Its
+// rounding crosses the trend again and again, as a real detail doesn't, and then they only count a
+// peak that's this tall.
+const most_crossings = 8
+const tall_factor = 100.0
 
 // Probes a tip all the way to its edge. Returns about how much weight is there that wasn't
 // expected, or is missing, short of any flaw. `outer` is the density at `far`, and `expected` gives
@@ -291,40 +344,53 @@ fn probe_tip<E>(
   expected: fn(F64) -> F64,
   density: fn(F64) -> F64 fails E,
 ) -> (F64, Flaw?) {
-  var stray = 0.0, distance = far / 8.0
-  while distance >= ray.closest() {
+  probes = ray.probes(far)
+  var stray = 0.0, faint = 0.0, crossings = 0, was_above = false, flaw: Flaw? = none
+  for k, Probe { distance, inner, share } in probes {
     value = density(ray.at(distance))
     if not is_weight(value) {
       // Going by `expected`, and not `outer`, would refuse x^0.3 / (exp(x) - 1), whose pole has
       // 1e-5 of its weight where the formula is infinite.
-      weight = outer * distance + weight_past_flaw(ray, distance, expected, density)
-      return (stray, Flaw { at: ray.at(distance), weight })
+      weight = outer * inner + weight_past_flaw(ray, probes[k..], expected, density)
+      flaw = Flaw { at: ray.at(distance), weight }
+      break
     }
 
     (found, wanted) = (value * distance, expected(distance))
-    if max(found, wanted) > stray_factor * min(found, wanted) { stray += (found - wanted).abs() }
-    distance /= 2.0
+    if is_on_trend(found, wanted) { continue }
+
+    excess = (found - wanted).abs()
+    if distance == inner and max(found, wanted) > stray_factor * min(found, wanted) {
+      stray += excess
+    } else if found > tall_factor * wanted {
+      stray += share * excess
+    } else if share < 1.0 {
+      faint += share * excess
+      crossings += Int((found > wanted) != was_above)
+      was_above = found > wanted
+    }
   }
 
-  (stray, none)
+  (if crossings > most_crossings { stray } else { stray + faint }, flaw)
 }
+
+fn is_on_trend(found: F64, wanted: F64) -> Bool { found.is_near(wanted, 1e-6 * wanted) }
 
 // Returns the weight from a flaw inward that a formula's breaking down doesn't explain, since it's
 // right back on the trend or is far above it.
 fn weight_past_flaw<E>(
   ray: Ray,
-  far: F64,
+  probes: [Probe],
   expected: fn(F64) -> F64,
   density: fn(F64) -> F64 fails E,
 ) -> F64 {
-  var positive = 0.0, negative = 0.0, found = 0.0, distance = far
-  while distance >= ray.closest() {
+  var positive = 0.0, negative = 0.0, found = 0.0
+  for Probe { distance, share, .. } in probes {
     found = density(ray.at(distance)) * distance
     wanted = expected(distance)
-    is_real = found.is_near(wanted, 1e-6 * wanted) or found.abs() > stray_factor * wanted
-    if is_real and is_weight(found) { positive += found }
-    if is_real and is_weight(-found) { negative -= found }
-    distance /= 2.0
+    is_real = is_on_trend(found, wanted) or found.abs() > stray_factor * wanted
+    if is_real and is_weight(found) { positive += share * found }
+    if is_real and is_weight(-found) { negative -= share * found }
   }
 
   // Negative weight that goes on to the last probe is a rounding error, divided by the distance.
