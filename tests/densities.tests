@@ -253,3 +253,13 @@ test "a rule meets its tolerance wherever a jump is, and whenever the splits run
     }
   }
 }
+
+test "a staircase has its weight, even where a band's only node is a fixed end" {
+  cut = from_density(x => x.floor() + 1.0, 0.0, 200.0, 2, Options { ends: :low, cuts: [100.0] })
+  expect cut.outcome == :as_requested and (cut.total_weight / 20100.0).is_near(1.0, 1e-9)
+  expect_near(cut.nodes, [0.0, 155.53654], 5e-6)
+  expect_near(cut.weights, [5050.0 / 20100.0, 15050.0 / 20100.0], 2e-10)
+
+  uncut = from_density(x => x.floor() + 1.0, 0.0, 100.0, 1, Options { ends: :high })
+  expect uncut.outcome == :as_requested and (uncut.total_weight / 5050.0).is_near(1.0, 1e-9)
+}
