@@ -24,6 +24,20 @@ test "the two opinions differ wherever a panel has a jump" {
   }
 }
 
+test "the two opinions differ wherever a panel has two jumps" {
+  (span, rise) = (Span.panel(from_zero, 1.0, 2.0), each(1.0, 0.7))
+  for second in 1..200 {
+    for first in 1..second {
+      (a, b) = (F64(first) / 200.0, F64(second) / 200.0)
+      piece = span.sample(x => F64(Int(x > 1.0 + a)) + rise * F64(Int(x > 1.0 + b)))
+      error = weight_of(piece.fine) - (1.0 - a) - rise * (1.0 - b)
+
+      // Splitting goes on until the opinions are within a hundredth of what's allowed.
+      expect error.abs() < 100.0 * disagreement(piece)
+    }
+  }
+}
+
 test "a tip finds the weight that's closer to the edge than any F64" {
   piece = Span.tip(Ray { edge: 1.0, direction: -1.0 }, 1e-14).sample(x => (1.0 - x).pow(-0.9))
   expect weight_of(piece.fine).is_near(10.0 * 1e-14.pow(0.1), 1e-13) and disagreement(piece) < 1e-13

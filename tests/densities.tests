@@ -1,5 +1,6 @@
 import math { pi }
 import quadrature { Ends, Options, Rule, from_density }
+import random
 import ./checks { expect_exact, expect_near }
 
 test "an even weight gives the Gauss-Legendre rule" {
@@ -262,4 +263,20 @@ test "a staircase has its weight, even where a band's only node is a fixed end" 
 
   uncut = from_density(x => x.floor() + 1.0, 0.0, 100.0, 1, Options { ends: :high })
   expect uncut.outcome == :as_requested and (uncut.total_weight / 5050.0).is_near(1.0, 1e-9)
+}
+
+test "jumps are found however they're spaced, whatever the rule's degree" (seed: u8) {
+  var rng = random.new(seed)
+  (count, ends) = each((1, Ends.low), (1, Ends.neither), (3, Ends.neither))
+
+  // Equal stairs are the hardest, since their errors can cancel.
+  (start, spacing) = (0.5 * rng.float(), 0.05 * 1e-5.pow(rng.float()))
+  jumps = List.filled_by(2 + rng.below(5), k => start + spacing * F64(k))
+  rule =
+    from_density(x => F64(1 + jumps.count(jump => x > jump)), 0.0, 1.0, count, Options { ends })
+  expect rule.outcome == :as_requested
+  for k in 0..=rule.degree {
+    wanted = (1.0 + jumps.sum(jump => 1.0 - jump.powi(k + 1))) / F64(k + 1)
+    expect (rule.integral(x => x.powi(k)) / wanted).is_near(1.0, 1e-9)
+  }
 }
