@@ -3,6 +3,7 @@
 // A piece is placed by its distance from an edge, which is an end of the range or a break in it.
 // That keeps its digits however close it is to the edge, where the density may be infinite.
 
+import math
 import ./ends { pin }
 import ./jacobi { Point, gaussian_points, legendre_steps }
 import ./problem { Problem }
@@ -221,17 +222,28 @@ pub fn Piece.can_search(self) -> Bool {
 pub fn Span.sample<E>(self, density: fn(F64) -> F64 fails E) -> Piece {
   var piece = match self {
     :tip(ray, far) => tip_piece(ray, far, density)
-    :panel(ray, near, far) => Piece {
-      span: self,
-      fine: panel_points(fine_rule, ray, near, far, density),
-      rough: panel_points(rough_rule, ray, near, far, density),
-    }
+    :panel(ray, near, far) => panel_piece(ray, near, far, density)
     :tail(ray, near) => Piece { span: self, fine: [], rough: [tail_point(ray, near, density)] }
   }
 
   piece.fine.retain(point => point.weight > 0.0)
   piece.rough.retain(point => point.weight > 0.0)
   piece
+}
+
+// Both rules are symmetric, so two equal jumps on either side of the middle can leave them with the
+// same wrong weight. They then differ in how that weight leans.
+fn panel_piece<E>(ray: Ray, near: F64, far: F64, density: fn(F64) -> F64 fails E) -> Piece {
+  fine = panel_points(fine_rule, ray, near, far, density)
+  rough = panel_points(rough_rule, ray, near, far, density)
+  heaviest = fine.max_by(point => point.weight) else panic("the rule has points")
+  doubt = Point { ..heaviest, weight: (lean(fine, fine_rule) - lean(rough, rough_rule)).abs() }
+  Piece { span: :panel(ray, near, far), fine, rough }.doubting(doubt)
+}
+
+// Returns the first moment of a rule's points about their panel's middle, in widths of the panel.
+fn lean(points: [Point], rule: [Point]) -> F64 {
+  math.sum_of_pairs(points, rule, (point, place) => point.weight * (place.at - 0.5))
 }
 
 fn panel_points<E>(
