@@ -112,6 +112,26 @@ test "nodes that a far outlier has drowned in rounding don't pass" {
   expect_moments(rule, values, ones(1001), 0.0, 1e-9)
 }
 
+const one_to_twenty = List.filled_by(20, k => F64(k + 1))
+
+test "one huge value doesn't move the other nodes" {
+  huge = each(1e12, 1e18, 1e20, 9.97e36)
+  two = from_sample(one_to_twenty + [huge], 2)
+  expect two.outcome == :as_requested
+  expect_near([two.nodes[0], two.nodes[1] / huge], [10.5, 1.0], 1e-3)
+  expect_near(two.weights, [20.0 / 21.0, 1.0 / 21.0], 1e-9)
+
+  five = from_sample(one_to_twenty + [huge], 5)
+  expect five.outcome == :as_requested and (five.nodes[4] / huge).is_near(1.0, 1e-9)
+  expect_near(five.nodes[..4], [1.933, 7.126, 13.874, 19.067], 1e-3)
+}
+
+test "a long tail is no reason to limit a rule" {
+  rule = from_sample(List.filled_by(1001, k => (F64(k) / 50.0).exp()), 10)
+  expect (rule.nodes.size, rule.outcome) == (10, :as_requested)
+  expect rule.nodes[0].is_near(330696.42, 0.005) and rule.nodes[9].is_near(481956220.0, 5.0)
+}
+
 test "no size between the one returned and the one asked for would have passed" {
   values = draw(:skewed, 300, each(1, 2, 3))
   strict = Options { tolerance: 1e-14 }
