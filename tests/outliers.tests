@@ -1,0 +1,58 @@
+// Values so far from the rest that no moment of the whole sample shows where the other nodes are.
+
+import quadrature { Ends, Options, Rule, from_density, from_weighted_sample }
+import random
+import ./checks { Shape, draw, ones, weighted_mean }
+
+// The nodes among the bulk have to be a rule for the bulk itself, on its own scale.
+fn expect_rule_of_bulk(rule: Rule, bulk: [F64], share: F64, degree: Int) {
+  (low, high) = (bulk.min() else panic("no values"), bulk.max() else panic("no values"))
+  for k in 0..=degree {
+    wanted = weighted_mean(bulk, ones(bulk.size), x => ((x - low) / (high - low)).powi(k))
+    found = rule.mean(x => if low <= x <= high { ((x - low) / (high - low)).powi(k) } else { 0.0 })
+    expect (found / share).is_near(wanted, 1e-5)
+  }
+}
+
+test "the rest of a sample keeps its weight and its shape beside huge values" (seed: u8) {
+  var rng = random.new(seed)
+  (unit, offset) = each((1.0, 0.0), (1e-40, 0.0), (1e3, 1.7e9))
+  bulk = draw([Shape.normal, :skewed, :dice][seed % 3], 50, seed).map(x => offset + unit * x)
+  huge = unit * [1.0, -1.0][rng.below(2)] * 10.0.pow(10.0 + 30.0 * rng.float())
+  outliers = copy [huge, -1e17 * huge].first_items(1 + rng.below(2))
+
+  // They may be rare, or be most of the sample.
+  weight = each(1e-6, 1.0, 200.0)
+  (ends, count) = (Ends.all[rng.below(4)], outliers.size + 2 + rng.below(4))
+  for size in [outliers.size + 1, count] {
+    rule = from_weighted_sample(
+      bulk + outliers,
+      ones(50) + outliers.map(_ => weight),
+      size,
+      Options { ends },
+    )
+
+    // Fixing an end among the bulk can divide by rounding error, and then the rule is limited.
+    expect rule.outcome == :as_requested or ends is not :neither
+    in_bulk = rule.nodes.size - outliers.size
+    if in_bulk < 1 { continue }
+
+    fixed =
+      Int(ends.fixes_low and bulk.has(rule.low)) + Int(ends.fixes_high and bulk.has(rule.high))
+    share = 50.0 / (50.0 + weight * F64(outliers.size))
+    expect_rule_of_bulk(rule, bulk, share, 2 * in_bulk - 1 - fixed)
+  }
+}
+
+test "a density's weight stays in place beside a peak that's far larger in scale" {
+  unit = each(1e-18, 1e-24)
+  rule = from_density(
+    x => if x < unit { 1.0 / unit } else if x > 0.99 { 100.0 } else { 0.0 },
+    0.0,
+    1.0,
+    10,
+  )
+
+  expect rule.outcome == :as_requested
+  expect rule.mean(x => if x < unit { x / unit } else { 0.0 }).is_near(0.25, 1e-5)
+}
