@@ -57,7 +57,8 @@ An uncut rule of n nodes has degree 2n − 1, and its weights add up to 1. **Loo
 
 A rule is *verified* to `rule.degree`: for each degree up to that, its averages of a power of the distance from the median, and of the Chebyshev polynomial on the data's range, match the data's to the tolerance. Its running total of weight also has to cross the data's at every node. For data far from 0, such as timestamps, the rounding of the nodes is forgiven too, up to a millionth of the range.
 
-- A Gaussian rule suits a model that's smooth between your cuts. Nodes are placed to about 1e-15 of the data's range, so remove fill values such as 1e36 first.
+- A Gaussian rule suits a model that's smooth between your cuts.
+- A huge value, such as a fill value of 1e36, takes a node and leaves the others where the rest of your data is. Nodes are first placed to about 1e-15 of their span. Data that's within 1e-10 of that span then has its nodes built again from itself alone, and if rounding prevents that, the rule is limited. That's only done where those nodes have just that data's weight, and the other data has pulled them less than 1e-12 of the span. So with a single node, or with more distinct huge values than get nodes, a node may still be far from all of your data, as the Gaussian rule's is. It's then only right to 1e-15 of the range.
 - A density is only known where it's evaluated. A peak that's narrower than about a thousandth of a finite range, or a hundredth of its distance from 0 in an infinite one, can be missed unless you put a break at it. That holds in any units, down to 1e-30 from 0. Closer than that, a peak may have to be as wide as its distance from 0, and 4 times as high as what's around it. One that's 10^12 times farther out than any other weight can be missed too. Even a break doesn't show a peak that's only a few F64s wide.
 - A density is integrated as its formula computes it, so write large powers with logarithms, and `1 - exp(-x)` with `expm1`. A formula that overflows to 0 on the way to infinity is usually noticed, and gets a limited rule or `:not_integrable`. Short of a finite end or a break, that 0 is believed, so use infinity and not a huge number.
 - Some of a grid's weights may be negative.
@@ -191,7 +192,7 @@ All of the arithmetic is only tested, against textbook rules, closed forms and e
 - Each band's share of the weight, and that its edges are the nearest cuts.
 - Which of a density's bands have weight, and so that none of those goes without a node.
 - The moments that verification compares, how much error it allows, and its comparison of running totals.
-- Building the rules that are checked, and so that ordinary data gets the rule that was asked for.
+- Building the rules that are checked, and so that ordinary data gets the rule that was asked for, and that the nodes beside a huge value are in the right places.
 - The sums in `mean` and `integral`, for a rule or a grid.
 - That asking for fewer nodes wouldn't get you a larger rule than a limited one. Each count integrates a density differently, so there it might, at a tolerance near rounding or when `max_splits` is barely enough.
 - That a density is integrated accurately, is only evaluated within its range, and is refused if it's seen to be negative or infinite. Sound formulas break down within about 1e-9 of an end, a break, a cut or 0. So such a value may be ignored there, but only if the weight that's seen as close is under about 1e-8 of the whole (of its band's, with cuts), or under your tolerance. The rise of a pole isn't seen where its formula is bad all the way in.

@@ -1,5 +1,6 @@
 // One band of a rule, and the search for the largest one that passes verification.
 
+import ./clusters { Cluster, clusters_of }
 import ./conversion { Conversion }
 import ./conversion_spec { is_converted_band }
 import ./ends { Ends, pin }
@@ -192,7 +193,7 @@ pub fn largest_rule(sample: Sample, target: Target, request: Request) -> Band {
       if needed == gaussian_degree(larger, ends) { not would_pass(larger, sample, target, request) }
     }
 
-    points = polynomials.candidate(size) else continue
+    points = polynomials.candidate(size, sample, target) else continue
     if not is_well_formed(points, size, request) { continue }
 
     // The very weights that are returned are judged, since a rare band's may have underflowed.
@@ -269,7 +270,7 @@ pub spec fn would_pass(size: Int, sample: Sample, target: Target, request: Reque
   attempts = attempts_up_to(target.degree(), request.count, request.ends)
   (best_size, _) = attempts.first() else return false
   polynomials = Polynomials.new(sample, target.frame, Request { ..request, count: best_size })
-  polynomials.candidate(size) is some(points)
+  polynomials.candidate(size, sample, target) is some(points)
     and is_well_formed(points, size, request)
     and is_verified(points, request.share, degree, sample, target)
 }
@@ -329,7 +330,39 @@ fn Polynomials.new(sample: Sample, frame: Frame, request: Request) -> Polynomial
 }
 
 // Returns the rule of this size, which hasn't been verified.
-fn Polynomials.candidate(self, size: Size) -> List<Point>? {
+//
+// Each cluster's nodes are built again from its own points, which gives them their digits back.
+// But the rest of the data may have had a say in them, as a long tail does, so that's only kept if
+// the moments still match.
+fn Polynomials.candidate(self, size: Size, sample: Sample, target: Target) -> List<Point>? {
+  var points = try @plain_rule(size)
+  var rebuilt = copy points
+  for cluster in clusters_of(points, sample) {
+    own = try cluster_rule(cluster, points, @request)
+    if not cluster.gains_from(own, points) { continue }
+    for k, point in own { rebuilt[cluster.start + k] = point }
+  }
+
+  if rebuilt != points and target.is_met(rebuilt, @request.ends.degree(size)) { points = rebuilt }
+  for edit point in points { point.weight *= @request.share }
+  points
+}
+
+// Returns the rule that replaces a cluster's nodes, with the same total weight.
+fn cluster_rule(cluster: Cluster, nodes: [Point], whole: Request) -> List<Point>? {
+  Cluster { start, end, points } = cluster
+  ends = Ends.of(whole.ends.fixes_low and start == 0, whole.ends.fixes_high and end == nodes.size)
+  share = nodes[start..end].sum(node => node.weight)
+  request = Request { ..whole, count: end - start, ends, share }
+  own = Sample.of_points(points) catch _ { panic("a sample's points have weight") }
+  if points.size == request.count { return shares(own.points, 1.0 / share) }
+
+  // allow(may-not-terminate): a cluster has fewer nodes than its rule.
+  target = target_of(own, request)
+  Polynomials.new(own, target.frame, request).candidate(request.count, own, target)
+}
+
+fn Polynomials.plain_rule(self, size: Size) -> List<Point>? {
   Request { ends, low, high, .. } = @request
   steps = try pin(@steps, ends, size, @frame.to_unit(low), @frame.to_unit(high))
   var points = try gaussian_points(steps)
@@ -347,7 +380,6 @@ fn Polynomials.candidate(self, size: Size) -> List<Point>? {
     points[last] = Point { at: high, weight: points[last].weight + @on_high }
   }
 
-  for edit point in points { point.weight *= @request.share }
   points
 }
 

@@ -27,7 +27,11 @@ internal fn Ends.mirrored(self) -> Ends {
 
 // Returns the ends that are fixed in the band at this position, of a rule that has so many bands.
 internal fn Ends.of_band(self, position: Int, bands: Int) -> Ends {
-  match (@fixes_low and position == 0, @fixes_high and position == bands - 1) {
+  Ends.of(@fixes_low and position == 0, @fixes_high and position == bands - 1)
+}
+
+internal fn Ends.of(fixes_low: Bool, fixes_high: Bool) -> Ends {
+  match (fixes_low, fixes_high) {
     (false, false) => :neither
     (true, false) => :low
     (false, true) => :high

@@ -47,7 +47,8 @@ fn isolate_first(edit rows: [Row]) -> Bool {
     sweep(edit rows[..size])
   }
 
-  false
+  // No sweep can part two eigenvalues that are equal but for rounding.
+  rows[0].beside.abs() < F64.epsilon() * rows[0].diagonal.abs()
 }
 
 // Counts the leading rows that are joined to each other.

@@ -39,6 +39,17 @@ test "a matrix that's empty or holds a NaN has no rule" {
     is none
 }
 
+test "two nodes that are equal but for rounding still have their weight between them" {
+  points = points_of([
+    Step { alpha: -2.0 / 7.0, beta: 1.0 },
+    Step { alpha: -5.0 / 7.0, beta: 10.0 / 49.0 },
+    Step { alpha: -1.0, beta: 1.6e-33 },
+  ])
+
+  expect points[..2].all(point => point.at.is_near(-1.0, 1e-15))
+  expect moment(points[..2], 0).is_near(2.0 / 7.0, 1e-15)
+}
+
 test "a node that's barely joined to the rest still gets its weight" {
   points = points_of([Step { alpha: 0.0, beta: 1.0 }, Step { alpha: 1.0, beta: 1e-100 }])
   expect (points[1].weight / 1e-100).is_near(1.0, 1e-14)

@@ -1,8 +1,8 @@
 import quadrature { Ends, Options, from_density, from_sample, from_weighted_sample }
 import random
 import ./checks {
-  Shape, draw, expect_bands_add_up, expect_near, expect_well_formed, power_beside, share_a_band,
-  weighted_mean,
+  Shape, coarse, draw, expect_bands_add_up, expect_near, expect_well_formed, power_beside,
+  share_a_band, weighted_mean,
 }
 
 test "an uncut rule has one band" {
@@ -79,7 +79,7 @@ test "cuts outside a sample's range are ignored" {
 }
 
 test "a band that rounding limits costs the others nothing, and keeps its spare nodes" {
-  values = List.filled_by(40, k => F64(k)) + [1e200]
+  values = List.filled_by(20, k => F64(k)) + coarse
   rule = from_sample(values, 10, Options { cuts: [19.5] })
   expect rule.bands.map(band => (band.count, band.degree, band.outcome))
     == [(5, 9, :as_requested), (2, 3, :limited_by_rounding)]

@@ -1,6 +1,6 @@
 import quadrature { Ends, Options, from_sample }
 import ./checks {
-  Shape, draw, expect_interlacing, expect_moments, expect_near, expect_well_formed, ones,
+  Shape, coarse, draw, expect_interlacing, expect_moments, expect_near, expect_well_formed, ones,
 }
 
 test "both ends of five even values leave a node in the middle" {
@@ -42,7 +42,7 @@ test "the smallest rules are the ends alone" {
 }
 
 test "a rule that rounding has cut short keeps its ends" {
-  rule = from_sample([-1e200] + List.filled_by(20, k => F64(k)), 10, Options { ends: :both })
+  rule = from_sample(coarse, 6, Options { ends: :both })
   expect rule.outcome == :limited_by_rounding
-  expect rule.nodes.first() == -1e200 and rule.nodes.last() == 19.0
+  expect rule.nodes.first() == coarse.first() and rule.nodes.last() == coarse.last()
 }

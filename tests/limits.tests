@@ -40,7 +40,8 @@ test "a sample's limited rule is the largest that can be had by asking for fewer
     :far_outlier => (drawn + [1e200], 1e-9)
   }
 
-  weights = values.map(_ => rng.float())
+  // The outlier is so faint that the higher moments underflow.
+  weights = values.map(x => if x == 1e200 { 1e-308 } else { rng.float() })
   options = Options { ends, tolerance }
   limited = climb(ends, count => from_weighted_sample(values, weights, count, options))
   expect limited.all(rule => rule.outcome == :limited_by_rounding)

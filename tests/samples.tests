@@ -1,7 +1,7 @@
 import quadrature { Ends, Options, from_sample, from_weighted_sample }
 import random
 import ./checks {
-  Shape, draw, expect_interlacing, expect_moments, expect_near, expect_well_formed, ones,
+  Shape, coarse, draw, expect_interlacing, expect_moments, expect_near, expect_well_formed, ones,
 }
 
 test "a die's two-node rule is its mean, give or take its standard deviation" {
@@ -98,18 +98,18 @@ test "importance weights may span the whole range of an F64" {
 }
 
 test "when rounding breaks a rule, the largest that passes is returned and labeled" {
-  // Next to 1e200, the square of the distance between the others underflows.
-  values = List.filled_by(20, k => F64(k)) + [1e200]
-  rule = from_sample(values, 10)
+  rule = from_sample(coarse, 6)
   expect (rule.nodes.size, rule.degree, rule.outcome) == (2, 3, :limited_by_rounding)
-  expect_moments(rule, values, ones(21), 0.0, 1e-9)
+  expect_moments(rule, coarse, ones(7), 1e16, 1e-9)
 }
 
-test "nodes that a far outlier has drowned in rounding don't pass" {
-  values = draw(:normal, 1000, 1) + [each(1e16, 1e17, -1e20, 9.97e36)]
+test "a far outlier doesn't drown the other nodes in rounding" {
+  bulk = draw(:normal, 1000, 1)
+  values = bulk + [each(1e16, 1e17, -1e20, 9.97e36, 1e200)]
   rule = from_sample(values, 5)
-  expect rule.outcome == :limited_by_rounding
+  expect rule.outcome == :as_requested
   expect_moments(rule, values, ones(1001), 0.0, 1e-9)
+  expect_near(rule.nodes.filter(x => x.abs() < 10.0), from_sample(bulk, 4).nodes, 1e-9)
 }
 
 const one_to_twenty = List.filled_by(20, k => F64(k + 1))
