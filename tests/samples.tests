@@ -144,6 +144,14 @@ test "no size between the one returned and the one asked for would have passed" 
   }
 }
 
+test "evenly spaced values get their rule at a strict tolerance" {
+  values = List.filled_by(100_000, k => F64(k) / 100_000.0)
+  rule = from_sample(values, 5, Options { tolerance: 1e-12 })
+  expect (rule.degree, rule.outcome) == (9, :as_requested)
+  expect rule.nodes[0].is_near(0.04690508, 5e-9)
+  expect_near(rule.weights, [0.118463, 0.239314, 0.284444, 0.239314, 0.118463], 5e-7)
+}
+
 test "a mean that no F64 is near gets degree 0" {
   rule = from_sample([1e16, 1e16 + 2.0], 1)
   expect (rule.nodes.size, rule.degree, rule.outcome) == (1, 0, :limited_by_rounding)
