@@ -62,6 +62,7 @@ A rule is *verified* to `rule.degree`: for each degree up to that, its averages 
 - A density is only known where it's evaluated. A peak that's narrower than about a thousandth of a finite range, or a hundredth of its distance from 0 in an infinite one, can be missed unless you put a break at it. That holds in any units, down to 1e-30 from 0. Closer than that, a peak may have to be as wide as its distance from 0, and 4 times as high as what's around it. One that's 10^12 times farther out than any other weight can be missed too. Even a break doesn't show a peak that's only a few F64s wide.
 - A density is integrated as its formula computes it, so write large powers with logarithms, and `1 - exp(-x)` with `expm1`. A formula that overflows to 0 on the way to infinity is usually noticed, and gets a limited rule or `:not_integrable`. Short of a finite end or a break, that 0 is believed, so use infinity and not a huge number.
 - Some of a grid's weights may be negative.
+- Rounding doesn't build up with a sample's size: a million values are tested at a tolerance of 1e-12, and sixty million at the usual one.
 - A million values take about 0.1 s for 10 nodes, and the time grows with values × nodes. It also grows with the square of the nodes, or their cube if rounding breaks many sizes, so a thousand nodes can take a minute.
 
 ## A model with thresholds

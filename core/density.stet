@@ -166,7 +166,7 @@ type Survey { total: F64, target: Target }
 // Returns none if the pieces have no weight.
 fn Survey.of(pieces: [Piece], request: Request) -> Survey? {
   points = pieces.flat_map(piece => piece.fine)
-  total = math.sum_of(points, point => point.weight)
+  total = math.exact_sum(points.map(point => point.weight))
   if total == 0.0 { return none }
   if not total.is_finite() { fail Problem.not_integrable }
 

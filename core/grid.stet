@@ -7,6 +7,7 @@ import ./frame { Frame }
 import ./jacobi { Point }
 import ./rule { Rule }
 import ./sample { Sample }
+import ./total { Total }
 
 // Each point has a coordinate for each input, and no point is listed twice. The weights add up to
 // 1, and some may be negative.
@@ -28,9 +29,9 @@ pub spec fn is_in_range(point: [F64], rules: [Rule]) -> Bool {
 
 // Returns the model's weighted average. It's called once at each point, in order.
 pub fn Grid.mean<E>(self, model: fn([F64]) -> F64 fails E) -> F64 fails E {
-  var mean = 0.0
-  for k, point in @points { mean += @weights[k] * model(point) }
-  mean
+  var mean = Total(0.0)
+  for k, point in @points { mean.add(@weights[k] * model(point)) }
+  mean.rounded
 }
 
 // Each rule has to reach the degree. The model may be a different polynomial in each combination of

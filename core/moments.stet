@@ -17,14 +17,27 @@ const batch_size = 512
 
 // Returns the points' moments of each degree from 0 to `degree`.
 pub fn moments_of(points: [Point], frame: Frame, degree: Size) -> List<Moment> {
+  claim terminates
   claim result.size == degree + 1
 
-  var moments = List.filled(degree + 1, Moment {})
-  for batch in points.chunks(batch_size) { add_batch(edit moments, batch, frame) }
-  moments
+  if points.size <= batch_size { return batch_moments(points, frame, degree) }
+
+  // Adding by halves keeps rounding from building up.
+  half = points.size / 2
+
+  // allow(deep-input): each call halves the points.
+  (left, right) =
+    (moments_of(points[..half], frame, degree), moments_of(points[half..], frame, degree))
+  List.filled_by(degree + 1, k => Moment {
+    power: left[k].power + right[k].power,
+    magnitude: left[k].magnitude + right[k].magnitude,
+    chebyshev: left[k].chebyshev + right[k].chebyshev,
+  })
 }
 
-simd fn add_batch(edit moments: [Moment], points: [Point], frame: Frame) {
+simd fn batch_moments(points: [Point], frame: Frame, degree: Size) -> List<Moment> {
+  claim result.size == degree + 1
+
   units = points.map(point => frame.to_unit(point.at))
   across = units.map(unit => (2.0 * unit - frame.low - frame.high) / (frame.high - frame.low))
 
@@ -32,10 +45,11 @@ simd fn add_batch(edit moments: [Moment], points: [Point], frame: Frame) {
   var powers = points.map(point => point.weight)
   var current = copy powers
   var previous = List.filled_by(points.size, k => current[k] * across[k])
+  var moments = List.filled(degree + 1, Moment {})
   for edit moment in moments {
-    moment.power += math.sum(powers)
-    moment.magnitude += math.sum_of(powers, power => power.abs())
-    moment.chebyshev += math.sum(current)
+    moment.power = math.sum(powers)
+    moment.magnitude = math.sum_of(powers, power => power.abs())
+    moment.chebyshev = math.sum(current)
     for k in 0..points.size {
       powers[k] *= units[k]
       previous[k] = 2.0 * across[k] * current[k] - previous[k]
@@ -43,6 +57,8 @@ simd fn add_batch(edit moments: [Moment], points: [Point], frame: Frame) {
 
     swap(edit previous, edit current)
   }
+
+  moments
 }
 
 // The moments that a rule has to match.

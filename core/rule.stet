@@ -15,6 +15,7 @@ import ./moments { Target }
 import ./problem { Problem }
 import ./sample { Sample }
 import ./sharing { share_nodes }
+import ./total { Total }
 
 pub type Origin = sample | density
 
@@ -95,9 +96,9 @@ pub fn Rule.reaches(self, degree: Int) -> Bool { degree <= @degree or @outcome i
 
 // Returns the model's weighted average. It's called once at each node, in order.
 pub fn Rule.mean<E>(self, model: fn(F64) -> F64 fails E) -> F64 fails E {
-  var mean = 0.0
-  for k, node in @nodes { mean += @weights[k] * model(node) }
-  mean
+  var mean = Total(0.0)
+  for k, node in @nodes { mean.add(@weights[k] * model(node)) }
+  mean.rounded
 }
 
 // Returns the model's weighted sum, with the weights as they were given.

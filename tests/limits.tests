@@ -35,7 +35,7 @@ test "a sample's limited rule is the largest that can be had by asking for fewer
   drawn = draw(shape, 100, 1).map(x => x + 1e-3 * rng.float())
   spread = (drawn.max() else panic("no values")) - (drawn.min() else panic("no values"))
   (values, tolerance) = match strain {
-    :strict_tolerance => (drawn, 2e-15)
+    :strict_tolerance => (drawn, 1e-15)
     :large_offset => (List.filled_by(100, k => 1e14 + drawn[k] / spread + F64(k) / 50.0), 1e-9)
     :far_outlier => (drawn + [1e200], 1e-9)
   }
