@@ -338,6 +338,7 @@ fn Polynomials.candidate(self, size: Size, sample: Sample, target: Target) -> Li
   var points = try @plain_rule(size)
   var rebuilt = copy points
   for cluster in clusters_of(points, sample) {
+    // allow(may-not-terminate): a cluster has fewer nodes than its rule.
     own = try cluster_rule(cluster, points, @request)
     if not cluster.gains_from(own, points) { continue }
     for k, point in own { rebuilt[cluster.start + k] = point }
@@ -357,7 +358,6 @@ fn cluster_rule(cluster: Cluster, nodes: [Point], whole: Request) -> List<Point>
   own = Sample.of_points(points) catch _ { panic("a sample's points have weight") }
   if points.size == request.count { return shares(own.points, 1.0 / share) }
 
-  // allow(may-not-terminate): a cluster has fewer nodes than its rule.
   target = target_of(own, request)
   Polynomials.new(own, target.frame, request).candidate(request.count, own, target)
 }
