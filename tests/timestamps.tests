@@ -1,6 +1,7 @@
 // Data that's far from 0, where rounding a node to an F64 moves it by a small share of the range.
 
-import quadrature { from_sample }
+import quadrature { Ends, Options, Rule, from_density, from_sample, from_weighted_sample }
+import random
 import ./checks { expect_near }
 
 test "seconds that are crowded at the start get all of their nodes" {
@@ -26,4 +27,49 @@ test "two bursts of milliseconds get all of their nodes" {
 
   expect (three.degree, three.outcome) == (5, :as_requested)
   expect_near(three.nodes.map(x => x - 1.7e12), [49.43, 30049.5, 60049.57], 5e-3)
+}
+
+// Where in its range the weight is crowded.
+type Crowd = at_one_end | at_both_ends | in_the_middle | nowhere
+
+// Returns a place from 0 to 1, which is within about `width` of the crowd.
+fn Crowd.place(self, uniform: F64, width: F64) -> F64 {
+  match self {
+    :at_one_end => width / (width + (1.0 - width) * uniform)
+    :at_both_ends => if uniform < 0.5 { width * uniform } else { 1.0 - width * (1.0 - uniform) }
+    :in_the_middle => 0.5 + width * (uniform - 0.5)
+    :nowhere => uniform
+  }
+}
+
+fn expect_only_moved(moved: Rule, plain: Rule, offset: F64, margin: F64) {
+  expect plain.outcome == :as_requested
+  expect (moved.degree, moved.outcome) == (plain.degree, :as_requested)
+  expect_near(moved.nodes.map(x => x - offset), plain.nodes, margin)
+}
+
+test "an offset only moves a sample's rule, if its F64s are a millionth of the range apart" (
+  seed: u8,
+) {
+  var rng = random.new(seed)
+  (crowd, offset) = (each(Crowd.all), each(1.7e9, -1.7e12))
+  step = offset.abs().nextafter(F64.infinity()) - offset.abs()
+  (steps, width) = (1e6 * 1e4.pow(rng.float()), 1e-3.pow(rng.float()))
+  places = [0.0, 1.0] + List.filled_by(100, _ => crowd.place(rng.float(), width))
+  values = places.map(place => (place * steps).ceil() * step)
+
+  // The two that set the range may be stragglers.
+  weights = List.filled(2, 1e-4.pow(rng.float())) + List.filled(100, 1.0)
+  (count, options) = (2 + rng.below(9), Options { ends: Ends.all[seed % 4] })
+  moved = from_weighted_sample(values.map(x => offset + x), weights, count, options)
+  expect_only_moved(moved, from_weighted_sample(values, weights, count, options), offset, step)
+}
+
+test "an offset only moves the rule of a density that's crowded at its start" {
+  (life, count) = (each(1.0, 10.0), each(4, 10))
+  [plain, moved] = [0.0, 1.7e9].map(start => {
+    from_density(x => 1e-5 + (-(x - start) / life).exp(), start, start + 1000.0, count)
+  }) else panic("not two rules")
+
+  expect_only_moved(moved, plain, 1.7e9, 1e-3)
 }
