@@ -55,7 +55,7 @@ An uncut rule of n nodes has degree 2n − 1, and its weights add up to 1. **Loo
 | `:limited_by_rounding` | Rounding broke each larger rule. This is the largest that passed |
 | `:limited_by_density` | The density's higher moments are infinite, or couldn't be computed to the tolerance |
 
-A rule is *verified* to `rule.degree`: for each degree up to that, its averages of a power of the distance from the median, and of the Chebyshev polynomial on the data's range, match the data's to the tolerance. Its running total of weight also has to cross the data's at every node. For data far from 0, such as timestamps, the rounding of the nodes is forgiven too, up to a millionth of the range.
+A rule is *verified* to `rule.degree`: for each degree up to that, its averages of a power of the distance from the median, and of the Chebyshev polynomial on the data's range, match the data's to the tolerance. Its running total of weight also has to cross the data's at every node. For data far from 0, such as timestamps, the rounding of the nodes is forgiven too, up to a millionth of the range, wherever in it the weight lies.
 
 - A Gaussian rule suits a model that's smooth between your cuts.
 - A huge value, such as a fill value of 1e36, takes a node and leaves the others where the rest of your data is. Nodes are first placed to about 1e-15 of their span. Data that's within 1e-10 of that span then has its nodes built again from itself alone, and if rounding prevents that, the rule is limited. That's only done where those nodes have just that data's weight, and the other data has pulled them less than 1e-12 of the span. So with a single node, or with more distinct huge values than get nodes, a node may still be far from all of your data, as the Gaussian rule's is. It's then only right to 1e-15 of the range.

@@ -9,8 +9,14 @@ import ./frame { Frame }
 import ./jacobi { Point }
 
 // The weighted sums for one degree. `magnitude` is that of the power's absolute value, and is the
-// scale on which an error in `power` is judged.
-pub data Moment { power: F64 = 0.0, magnitude: F64 = 0.0, chebyshev: F64 = 0.0 }
+// scale on which an error in `power` is judged. `steepness` is that of a bound on the Chebyshev
+// polynomial's slope.
+pub data Moment {
+  power: F64 = 0.0,
+  magnitude: F64 = 0.0,
+  chebyshev: F64 = 0.0,
+  steepness: F64 = 0.0,
+}
 
 // Points are taken this many at a time, so that their running products stay in the cache.
 const batch_size = 512
@@ -32,6 +38,7 @@ pub fn moments_of(points: [Point], frame: Frame, degree: Size) -> List<Moment> {
     power: left[k].power + right[k].power,
     magnitude: left[k].magnitude + right[k].magnitude,
     chebyshev: left[k].chebyshev + right[k].chebyshev,
+    steepness: left[k].steepness + right[k].steepness,
   })
 }
 
@@ -41,15 +48,21 @@ simd fn batch_moments(points: [Point], frame: Frame, degree: Size) -> List<Momen
   units = points.map(point => frame.to_unit(point.at))
   across = units.map(unit => (2.0 * unit - frame.low - frame.high) / (frame.high - frame.low))
 
+  // The polynomial of degree k has a slope of at most k * min(k, crowding), which is k² at an end.
+  crowding = across.map(x => 1.0 / (1.0 - x * x).abs().sqrt())
+  weights = points.map(point => point.weight)
+
   // Each term has its weight in it. Chebyshev's polynomial of degree -1 is that of degree 1.
-  var powers = points.map(point => point.weight)
+  var powers = copy weights
   var current = copy powers
   var previous = List.filled_by(points.size, k => current[k] * across[k])
   var moments = List.filled(degree + 1, Moment {})
-  for edit moment in moments {
+  for at, edit moment in moments {
+    order = F64(at)
     moment.power = math.sum(powers)
     moment.magnitude = math.sum_of(powers, power => power.abs())
     moment.chebyshev = math.sum(current)
+    moment.steepness = order * math.sum_of_pairs(weights, crowding, (w, c) => w * min(order, c))
     for k in 0..points.size {
       powers[k] *= units[k]
       previous[k] = 2.0 * across[k] * current[k] - previous[k]
@@ -86,9 +99,18 @@ const coarsest_grain = 1e-6
 pub fn blur(moments: [Moment], frame: Frame, degree: Size) -> Moment {
   require degree < moments.size
 
-  shift = F64(degree) * min(frame.grain(), coarsest_grain)
-  slope = if degree == 0 { 0.0 } else { moments[degree - 1].magnitude }
-  Moment { power: shift * slope, chebyshev: 2.0 * shift * moments[0].magnitude }
+  if degree == 0 { return Moment {} }
+
+  // A rule needn't share the data's magnitude at an odd degree, but the even ones on each side
+  // bound it.
+  below = if degree % 2 == 1 {
+    moments[degree - 1].magnitude
+  } else {
+    moments[degree - 2].magnitude.sqrt() * moments[degree].magnitude.sqrt()
+  }
+
+  shift = min(frame.grain(), coarsest_grain)
+  Moment { power: shift * F64(degree) * below, chebyshev: 2.0 * shift * moments[degree].steepness }
 }
 
 // Returns how much farther rounding may move the nodes of a rule that has met this degree.

@@ -46,18 +46,25 @@ test "nothing passes at a degree that wasn't measured" {
 }
 
 test "a moment may be off by the tolerance and by its nodes' rounding, and no more" {
-  // The data is `center` ± 1, so each magnitude is 1. Rounding counts for at most a millionth.
+  // The data is `center` ± 1, so each magnitude is 1, and Chebyshev's polynomial is at its
+  // steepest. Rounding counts for at most a millionth.
   (center, rounding) = each((0.0, 0.0), (1e9, 2.22e-7), (-1e9, 2.22e-7), (1e13, 1e-6))
   points = [Point { at: center - 1.0, weight: 0.5 }, Point { at: center + 1.0, weight: 0.5 }]
   (tolerance, degree) = (each(1e-12, 1e-4), each(0, 1, 5))
   target = Target.new(points, Frame.new(center - 1.0, center, center + 1.0), 5, tolerance)
   for share in [-1.1, -0.9, 0.9, 1.1] {
     power = share * (tolerance + F64(degree) * rounding)
-    chebyshev = share * (tolerance + 2.0 * F64(degree) * rounding)
+    chebyshev = share * (tolerance + 2.0 * F64(degree * degree) * rounding)
     for error in [Moment { power }, Moment { chebyshev }] {
       expect (target.misfit(degree, error, Moment {}) <= 1.0) == (share.abs() < 1.0)
     }
   }
+}
+
+test "in mid-range, rounding is only forgiven at the slope that Chebyshev's polynomial has there" {
+  target =
+    Target.new([Point { at: 1e9, weight: 1.0 }], Frame.new(1e9 - 1.0, 1e9, 1e9 + 1.0), 5, 1e-9)
+  expect blur(target.moments, target.frame, 5).chebyshev.is_near(2.0 * 5.0 * 2.22e-7, 1e-9)
 }
 
 test "a moment that has underflowed matches nothing, not even itself" {
