@@ -10,7 +10,7 @@ import ./jacobi { Point }
 
 // The weighted sums for one degree. `magnitude` is that of the power's absolute value, and is the
 // scale on which an error in `power` is judged. `steepness` is that of a bound on the Chebyshev
-// polynomial's slope.
+// polynomial's slope, and is only set for data that's far from 0.
 pub data Moment {
   power: F64 = 0.0,
   magnitude: F64 = 0.0,
@@ -48,21 +48,15 @@ simd fn batch_moments(points: [Point], frame: Frame, degree: Size) -> List<Momen
   units = points.map(point => frame.to_unit(point.at))
   across = units.map(unit => (2.0 * unit - frame.low - frame.high) / (frame.high - frame.low))
 
-  // The polynomial of degree k has a slope of at most k * min(k, crowding), which is k² at an end.
-  crowding = across.map(x => 1.0 / (1.0 - x * x).abs().sqrt())
-  weights = points.map(point => point.weight)
-
   // Each term has its weight in it. Chebyshev's polynomial of degree -1 is that of degree 1.
-  var powers = copy weights
+  var powers = points.map(point => point.weight)
   var current = copy powers
   var previous = List.filled_by(points.size, k => current[k] * across[k])
   var moments = List.filled(degree + 1, Moment {})
-  for at, edit moment in moments {
-    order = F64(at)
+  for edit moment in moments {
     moment.power = math.sum(powers)
     moment.magnitude = math.sum_of(powers, power => power.abs())
     moment.chebyshev = math.sum(current)
-    moment.steepness = order * math.sum_of_pairs(weights, crowding, (w, c) => w * min(order, c))
     for k in 0..points.size {
       powers[k] *= units[k]
       previous[k] = 2.0 * across[k] * current[k] - previous[k]
@@ -71,7 +65,20 @@ simd fn batch_moments(points: [Point], frame: Frame, degree: Size) -> List<Momen
     swap(edit previous, edit current)
   }
 
+  // Closer to 0, the F64s are as fine as the arithmetic, so this isn't worth its time.
+  if frame.grain() > 16.0 * F64.epsilon() { set_steepness(edit moments, points, across) }
   moments
+}
+
+// Chebyshev's polynomial of degree k has a slope of at most k * min(k, crowding), which is k² at an
+// end of the range.
+simd fn set_steepness(edit moments: [Moment], points: [Point], across: [F64]) {
+  weights = points.map(point => point.weight)
+  crowding = across.map(x => 1.0 / (1.0 - x * x).abs().sqrt())
+  for degree, edit moment in moments {
+    k = F64(degree)
+    moment.steepness = k * math.sum_of_pairs(weights, crowding, (weight, c) => weight * min(k, c))
+  }
 }
 
 // The moments that a rule has to match.
@@ -110,7 +117,8 @@ pub fn blur(moments: [Moment], frame: Frame, degree: Size) -> Moment {
   }
 
   shift = min(frame.grain(), coarsest_grain)
-  Moment { power: shift * F64(degree) * below, chebyshev: 2.0 * shift * moments[degree].steepness }
+  steepness = max(moments[degree].steepness, F64(degree) * moments[0].magnitude)
+  Moment { power: shift * F64(degree) * below, chebyshev: 2.0 * shift * steepness }
 }
 
 // Returns how much farther rounding may move the nodes of a rule that has met this degree.
