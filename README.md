@@ -63,7 +63,7 @@ A rule is *verified* to `rule.degree`: for each degree up to that, its averages 
 - A density is integrated as its formula computes it, so write large powers with logarithms, and `1 - exp(-x)` with `expm1`. A formula that overflows to 0 on the way to infinity is usually noticed, and gets a limited rule or `:not_integrable`. Short of a finite end or a break, that 0 is believed, so use infinity and not a huge number.
 - Some of a grid's weights may be negative.
 - Rounding doesn't build up with a sample's size: a million values are tested at a tolerance of 1e-12, and sixty million at the usual one.
-- A million values take about 0.1 s for 10 nodes, and the time grows with values × nodes. It also grows with the square of the nodes, or their cube if rounding breaks many sizes, so a thousand nodes can take a minute.
+- A million values take under 0.2 s for 10 nodes, and the time grows with values × nodes. It also grows with the square of the nodes, or their cube if rounding breaks many sizes, so a thousand nodes can take a minute.
 
 ## A model with thresholds
 More nodes barely help a model that jumps or kinks. Give those places as `cuts`, for a sample or a density. They divide the range into *bands*, and each band gets the Gaussian rule of its own data, verified against its own weight. So a rare band is as accurate as a common one, and the rule is right for a model that's a different polynomial of its degree in each.
@@ -102,7 +102,7 @@ uncut 0.29199864, cut 0.30053082
 - **Fixed ends** are still the whole range's, and each costs only its own band a degree. One whose band has no weight fails with `:empty_end`. A fixed end is the only node of a density that can be on a cut, and your model should then treat it as part of the band beside it.
 - **`rule.bands`** lists them in order. Each has its edges `low` and `high`, its `share` of the weight, its `count` of nodes, its `degree` and its `outcome`. `rule.degree` is the lowest of those that aren't whole, and if all are, the rule is a `:whole_sample`.
 - **A limited band** keeps its largest rule that passed, and doesn't pass on its unused nodes. The rule is then labeled as limited too, by the density if any band is. If not even a band's weight can be computed to the tolerance, as in a tail whose formula is mostly rounding, the call fails.
-- **A density is integrated twice in each band,** first to see which have weight. That's some 20,000 evaluations for an easy band.
+- **A density is integrated twice in each band,** first to see which have weight. That's some 20,000 evaluations for an easy band, or 30,000 for one that starts at 0.
 - **A grid keeps the cuts, at a cost.** It's right for a model that's a polynomial of its degree within each combination of its inputs' bands, and has a sparse grid for each combination. So its size is multiplied by each input's number of bands: ten normal inputs at degree 5 take 221 points, about twice that with one of them cut once, and about a thousand times that with all ten. Each band needs the nodes that an uncut rule would.
 
 ## Other units

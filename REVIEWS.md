@@ -1,4 +1,5 @@
 # Reviews
+Since these were written, bugs 1 and 2 of each review have been fixed, and so has the first one's gap about a fill value. Their other bugs are still open.
 
 ## 2027-01-08, at 2d0c52b
 
