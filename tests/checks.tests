@@ -81,6 +81,8 @@ pub fn expect_bands_add_up(rule: Rule) {
 
 pub fn ones(size: Size) -> List<F64> { List.filled(size, 1.0) }
 
+pub const one_to_twenty = List.filled_by(20, k => F64(k + 1))
+
 // Seven F64s in a row. Their rule of two nodes is on two of them, but no larger one is.
 pub const coarse = List.filled_by(7, k => 1e16 + F64(2 * k - 6))
 

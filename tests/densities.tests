@@ -34,6 +34,13 @@ test "Chebyshev's weight, which is infinite at both ends, gives his nodes" {
   expect rule.total_weight.is_near(pi, 1e-10)
 }
 
+test "Chebyshev's weight on a wider range gives his nodes, if its formula is factored" {
+  rule = from_density(x => 1.0 / ((25.0 - x) * (25.0 + x)).sqrt(), -25.0, 25.0, 5)
+  expect rule.outcome == :as_requested and rule.total_weight.is_near(3.1415927, 5e-8)
+  expect_near(rule.nodes, [-23.776413, -14.694631, 0.0, 14.694631, 23.776413], 5e-7)
+  expect_near(rule.weights, List.filled(5, 0.2), 5e-8)
+}
+
 test "beta densities get their moments, however steep their ends are" {
   (a, b) = each((2.0, 5.0), (0.1, 0.1), (1.5, 0.02), (300.0, 200.0))
   options = Options { ends: each(Ends.all) }

@@ -1,8 +1,29 @@
 // Values so far from the rest that no moment of the whole sample shows where the other nodes are.
 
-import quadrature { Ends, Options, Rule, from_density, from_weighted_sample }
+import quadrature { Ends, Options, Rule, from_density, from_sample, from_weighted_sample }
 import random
-import ./checks { Shape, draw, ones, weighted_mean }
+import ./checks { Shape, draw, expect_near, one_to_twenty, ones, weighted_mean }
+
+test "a huge value takes a node of its own band, and moves no other" {
+  rule = from_sample(one_to_twenty + [1e20], 4, Options { cuts: [10.5] })
+  expect (rule.degree, rule.outcome) == (3, :as_requested)
+  expect_near(rule.nodes[..3] + [rule.nodes[3] / 1e20], [2.6277187, 8.3722813, 15.5, 1.0], 5e-8)
+  expect_near(rule.weights, [5.0 / 21.0, 5.0 / 21.0, 10.0 / 21.0, 1.0 / 21.0], 1e-12)
+}
+
+test "two huge values each take a node, and leave the third at the mean of the rest" {
+  rule = from_sample(one_to_twenty + [1e20, 2e20], 3)
+  expect rule.outcome == :as_requested
+  expect_near([rule.nodes[0], rule.nodes[1] / 1e20, rule.nodes[2] / 1e20], [10.5, 1.0, 2.0], 5e-8)
+  expect_near(rule.weights, [20.0 / 22.0, 1.0 / 22.0, 1.0 / 22.0], 1e-12)
+}
+
+test "with too few nodes for its huge values, the Gaussian rule has none near the rest" {
+  rule = from_sample(one_to_twenty + [1e20, 2e20], 2)
+  expect rule.outcome == :as_requested
+  expect_near([rule.nodes[0] / 1e18, rule.nodes[1] / 1e20], [1.099569, 1.800885], 5e-7)
+  expect_near(rule.weights, [0.929958, 0.070042], 5e-7)
+}
 
 // The nodes among the bulk have to be a rule for the bulk itself, on its own scale.
 fn expect_rule_of_bulk(rule: Rule, bulk: [F64], share: F64, degree: Int) {

@@ -12,6 +12,13 @@ test "a mixture of picosecond and millisecond lifetimes keeps both" {
   expect_exact(rule, 3, k => (k + 1.0).gamma() * (1e-12.pow(k) + 1e-3.pow(k)) / 2.0)
 }
 
+test "a small step near 0 is counted, even with one node" {
+  rule =
+    from_density(x => if x < 1e-10 { 2.0 } else if x < 1e-8 { 1.0 } else { 0.0 }, 0.0, infinity, 1)
+  expect rule.outcome == :as_requested and rule.total_weight.is_near(1.01e-8, 5e-16)
+  expect_near(rule.nodes, [4.950990e-9], 5e-16)
+}
+
 // What an even density may hide beside 0.
 type Detail = spike | bump | box | cut_off_pole
 

@@ -2,6 +2,7 @@ import quadrature { Ends, Options, from_sample, from_weighted_sample }
 import random
 import ./checks {
   Shape, coarse, draw, expect_interlacing, expect_moments, expect_near, expect_well_formed, ones,
+  one_to_twenty,
 }
 
 test "a die's two-node rule is its mean, give or take its standard deviation" {
@@ -97,6 +98,13 @@ test "importance weights may span the whole range of an F64" {
   expect_moments(rule, values, weights, 0.0, 1e-9)
 }
 
+test "weights whose total overflows still get their rule" {
+  rule = from_weighted_sample([1.0, 2.0, 3.0], [1e308, 1e308, 1e308], 2)
+  expect (rule.outcome, rule.total_weight) == (:as_requested, F64.infinity())
+  expect_near(rule.nodes, [1.1835034, 2.8164966], 5e-8)
+  expect_near(rule.weights, [0.5, 0.5], 1e-12)
+}
+
 test "when rounding breaks a rule, the largest that passes is returned and labeled" {
   rule = from_sample(coarse, 6)
   expect (rule.nodes.size, rule.degree, rule.outcome) == (2, 3, :limited_by_rounding)
@@ -111,8 +119,6 @@ test "a far outlier doesn't drown the other nodes in rounding" {
   expect_moments(rule, values, ones(1001), 0.0, 1e-9)
   expect_near(rule.nodes.filter(x => x.abs() < 10.0), from_sample(bulk, 4).nodes, 1e-9)
 }
-
-const one_to_twenty = List.filled_by(20, k => F64(k + 1))
 
 test "one huge value doesn't move the other nodes" {
   huge = each(1e12, 1e18, 1e20, 9.97e36)
