@@ -3,11 +3,12 @@
 
 pub module
 
-import ./core/band { Edges }
+import ./core/band
 import ./core/conversion { Conversion }
 import ./core/conversion_spec { is_converted, keeps_off_cuts }
 import ./core/cuts { Cuts }
 import ./core/density_bands { Integrator }
+import ./core/edges { Edges }
 import ./core/ends
 import ./core/grid { is_in_range }
 import ./core/problem

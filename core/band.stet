@@ -3,13 +3,15 @@
 import ./clusters { Cluster, clusters_of }
 import ./conversion { Conversion }
 import ./conversion_spec { is_converted_band }
+import ./edges { Edges }
 import ./ends { Ends, pin }
 import ./frame { Frame }
 import ./jacobi { Point, Step, gaussian_points }
 import ./moments { Target }
 import ./orthogonal { recurrence }
 import ./problem { Problem }
-import ./sample { Sample, median, shares }
+import ./request { Request, is_well_formed, target_of }
+import ./sample { Sample, shares }
 
 // Why a rule, or one of its bands, has the size that it has.
 pub type Outcome =
@@ -97,29 +99,6 @@ internal fn Band.lands_on(self, edge: F64, conversion: Conversion) -> Bool {
   @points.any(point => point.at != edge and conversion.place(point.at) == conversion.place(edge))
 }
 
-pub data Edges { low: F64, high: F64 }
-
-// The band that's wanted: how many nodes, in what range, and which of its ends are among them. That
-// range stops short of an edge that no node may lie on.
-pub data Request {
-  count: Size,
-  ends: Ends,
-  low: F64,
-  high: F64,
-  tolerance: F64,
-  edges: Edges,
-  share: F64 = 1.0,
-}
-
-pub fn Request.uncut(count: Size, ends: Ends, low: F64, high: F64, tolerance: F64) -> Request {
-  Request { count, ends, low, high, tolerance, edges: Edges { low, high } }
-}
-
-internal fn Request.fits_edges(self) -> Bool {
-  (if @ends.fixes_low { @edges.low == @low } else { @edges.low <= @low })
-    and (if @ends.fixes_high { @high == @edges.high } else { @high <= @edges.high })
-}
-
 // Returns the largest rule that reproduces the sample's own moments.
 pub fn band_for_sample(sample: Sample, request: Request) -> Band {
   require request.count >= request.ends.fewest_nodes()
@@ -131,14 +110,6 @@ pub fn band_for_sample(sample: Sample, request: Request) -> Band {
   }
 
   largest_rule(sample, target_of(sample, request), request)
-}
-
-pub fn target_of(sample: Sample, request: Request) -> Target {
-  Target.new(sample.points, frame_of(sample), request.ends.degree(request.count), request.tolerance)
-}
-
-pub fn frame_of(sample: Sample) -> Frame {
-  Frame.new(sample.low(), median(sample.points), sample.high())
 }
 
 // Returns the band that has a node for each of a sample's points.
@@ -381,15 +352,4 @@ fn Polynomials.plain_rule(self, size: Size) -> List<Point>? {
   }
 
   points
-}
-
-internal fn is_well_formed(points: [Point], size: Size, request: Request) -> Bool {
-  Request { ends, low, high, .. } = request
-  if points.size != size or size == 0 { return false }
-  if ends.fixes_low and points[0].at != low { return false }
-  if ends.fixes_high and points[size - 1].at != high { return false }
-  if not points.all(point => point.at.is_finite() and point.weight.is_finite()) { return false }
-
-  points.all(point => low <= point.at <= high and point.weight > 0.0)
-    and every k in 1..size { points[k - 1].at < points[k].at }
 }

@@ -1,7 +1,7 @@
 // A change of units, from x to scale * x + shift.
 
 import math
-import ./band { Edges }
+import ./edges { Edges }
 import ./ends { Ends }
 import ./jacobi { Point }
 import ./problem { Problem }

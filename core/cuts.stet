@@ -1,8 +1,9 @@
 // The places where a model may jump or kink, and the bands that they divide a range into.
 
-import ./band { Edges, Request }
+import ./edges { Edges }
 import ./ends { Ends }
 import ./problem { Problem }
+import ./request { Request }
 import ./sample { Sample }
 import ./sharing { share_nodes }
 

@@ -2,12 +2,13 @@
 // two opinions agree.
 
 import math
-import ./band { Edges, Request }
+import ./edges { Edges }
 import ./frame { Frame }
 import ./jacobi { Point }
 import ./moments { Moment, Target, blur, moments_of }
 import ./pieces { Piece, Ray, Span, spans_between, spans_beyond, tip_shrinkage }
 import ./problem { Problem }
+import ./request { Request }
 import ./sample { Sample, median, shares }
 
 // Pieces are split until their errors add up to this share of what's allowed. The margin is for a

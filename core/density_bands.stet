@@ -1,11 +1,12 @@
 // Integrates each of a density's bands as a range of its own, so that its error is judged against
 // its own weight.
 
-import ./band { Edges, Request }
 import ./density { edges_within, first_spans, rough_weight, settle }
+import ./edges { Edges }
 import ./moments { Target }
 import ./pieces { Ray, Span, farthest_reached }
 import ./problem { Problem }
+import ./request { Request }
 import ./sample { Sample }
 
 // Each band has all of `max_splits`, so that a hard one costs the others nothing.

@@ -3,17 +3,19 @@
 part rule_lemmas
 
 import ./band {
-  Band, Edges, Outcome, Request, answers, band_for_sample, frame_of, gaussian_degree,
-  is_largest_verified, is_well_formed, largest_rule, whole_band,
+  Band, Outcome, answers, band_for_sample, gaussian_degree, is_largest_verified, largest_rule,
+  whole_band,
 }
 import ./conversion { Conversion }
 import ./conversion_spec { are_converted_bands, is_converted, keeps_off_cuts, rule_follows_bands }
 import ./cuts { Cuts, Run, avoids, encloses, is_division, is_uncut, share_a_band, sizes_of }
+import ./edges { Edges }
 import ./ends { Ends }
 import ./jacobi { Point }
 import ./moments { Target }
 import ./problem { Problem }
-import ./sample { Sample }
+import ./request { Request, is_well_formed }
+import ./sample { Sample, frame_of }
 import ./sharing { share_nodes }
 import ./total { Total }
 

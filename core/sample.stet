@@ -1,6 +1,7 @@
 // A weighted sample, in the form that the rest of the package works on.
 
 import math
+import ./frame { Frame }
 import ./jacobi { Point }
 import ./problem { Problem }
 
@@ -231,6 +232,10 @@ pub spec fn Sample.places(self) -> [F64] { @points.map(point => point.at) }
 
 pub fn Sample.low(self) -> F64 { @points[0].at }
 pub fn Sample.high(self) -> F64 { @points[@points.size - 1].at }
+
+pub fn frame_of(sample: Sample) -> Frame {
+  Frame.new(sample.low(), median(sample.points), sample.high())
+}
 
 // Running totals of weight may be this far on the wrong side of each other, through rounding alone.
 const interlacing_slack = 1e-6
