@@ -1,14 +1,13 @@
 // One band of a rule, and the search for the largest one that passes verification.
 
-import ./clusters { Cluster, clusters_of }
+import ./clusters { repair_clusters }
 import ./conversion { Conversion }
 import ./conversion_spec { is_converted_band }
 import ./edges { Edges }
-import ./ends { Ends, pin }
-import ./frame { Frame }
-import ./jacobi { Point, Step, gaussian_points }
+import ./ends { Ends }
+import ./jacobi { Point }
 import ./moments { Target }
-import ./orthogonal { recurrence }
+import ./polynomials { Polynomials }
 import ./problem { Problem }
 import ./request { Request, is_well_formed, target_of }
 import ./sample { Sample, shares }
@@ -164,7 +163,7 @@ pub fn largest_rule(sample: Sample, target: Target, request: Request) -> Band {
       if needed == gaussian_degree(larger, ends) { not would_pass(larger, sample, target, request) }
     }
 
-    points = polynomials.candidate(size, sample, target) else continue
+    points = candidate(size, polynomials, sample, target, request) else continue
     if not is_well_formed(points, size, request) { continue }
 
     // The very weights that are returned are judged, since a rare band's may have underflowed.
@@ -241,7 +240,7 @@ pub spec fn would_pass(size: Int, sample: Sample, target: Target, request: Reque
   attempts = attempts_up_to(target.degree(), request.count, request.ends)
   (best_size, _) = attempts.first() else return false
   polynomials = Polynomials.new(sample, target.frame, Request { ..request, count: best_size })
-  polynomials.candidate(size, sample, target) is some(points)
+  candidate(size, polynomials, sample, target, request) is some(points)
     and is_well_formed(points, size, request)
     and is_verified(points, request.share, degree, sample, target)
 }
@@ -280,76 +279,15 @@ fn attempts_up_to(max_degree: Size, count: Size, ends: Ends) -> List<(Size, Size
   attempts
 }
 
-// The recurrence that all sizes of rule are taken from.
-//
-// Weight that lies exactly on a fixed end is kept out of it, and is added to that node afterward.
-// The rule is the same, but a free node can no longer settle on that end, which would leave `pin`
-// dividing by rounding error.
-type Polynomials { steps: List<Step>, frame: Frame, request: Request, on_low: F64, on_high: F64 }
-
-fn Polynomials.new(sample: Sample, frame: Frame, request: Request) -> Polynomials {
-  points = sample.points[..]
-  start = Int(request.ends.fixes_low and sample.low() == request.low)
-  end = points.size - Int(request.ends.fixes_high and sample.high() == request.high)
-  Polynomials {
-    steps: recurrence(frame.unit_points(points[start..end]), request.count),
-    frame,
-    request,
-    on_low: points[..start].sum(point => point.weight),
-    on_high: points[end..].sum(point => point.weight),
-  }
-}
-
-// Returns the rule of this size, which hasn't been verified.
-//
-// Each cluster's nodes are built again from its own points, which gives them their digits back.
-// But the rest of the data may have had a say in them, as a long tail does, so that's only kept if
-// the moments still match.
-fn Polynomials.candidate(self, size: Size, sample: Sample, target: Target) -> List<Point>? {
-  var points = try @plain_rule(size)
-  var rebuilt = copy points
-  for cluster in clusters_of(points, sample) {
-    // allow(may-not-terminate): a cluster has fewer nodes than its rule.
-    own = try cluster_rule(cluster, points, @request)
-    if not cluster.gains_from(own, points) { continue }
-    for k, point in own { rebuilt[cluster.start + k] = point }
-  }
-
-  if rebuilt != points and target.is_met(rebuilt, @request.ends.degree(size)) { points = rebuilt }
-  for edit point in points { point.weight *= @request.share }
-  points
-}
-
-// Returns the rule that replaces a cluster's nodes, with the same total weight.
-fn cluster_rule(cluster: Cluster, nodes: [Point], whole: Request) -> List<Point>? {
-  Cluster { start, end, points } = cluster
-  ends = Ends.of(whole.ends.fixes_low and start == 0, whole.ends.fixes_high and end == nodes.size)
-  share = nodes[start..end].sum(node => node.weight)
-  request = Request { ..whole, count: end - start, ends, share }
-  own = Sample.of_points(points) catch _ { panic("a sample's points have weight") }
-  if points.size == request.count { return shares(own.points, 1.0 / share) }
-
-  target = target_of(own, request)
-  Polynomials.new(own, target.frame, request).candidate(request.count, own, target)
-}
-
-fn Polynomials.plain_rule(self, size: Size) -> List<Point>? {
-  Request { ends, low, high, .. } = @request
-  steps = try pin(@steps, ends, size, @frame.to_unit(low), @frame.to_unit(high))
-  var points = try gaussian_points(steps)
-
-  // A node that has settled on the sample's last value can be rounded to just past it. It's moved
-  // back before the rule is verified, so that this can't hide a larger error.
-  for edit point in points { point.at = @frame.from_unit(point.at).clamp(low, high) }
-
-  last = points.size - 1
-  if ends.fixes_low {
-    points[0] = Point { at: low, weight: points[0].weight + @on_low }
-  }
-
-  if ends.fixes_high {
-    points[last] = Point { at: high, weight: points[last].weight + @on_high }
-  }
-
+// Returns the rule of this size for the search to verify. Its weights add up to the band's share.
+fn candidate(
+  size: Size,
+  polynomials: Polynomials,
+  sample: Sample,
+  target: Target,
+  request: Request,
+) -> List<Point>? {
+  var points = try repair_clusters(try polynomials.rule(size), sample, target, request)
+  for edit point in points { point.weight *= request.share }
   points
 }
