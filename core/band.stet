@@ -1,16 +1,12 @@
-// One band of a rule, and the search for the largest one that passes verification.
+// One band of a rule: the nodes between two neighboring cuts, and how far they can be trusted.
 
-import ./clusters { repair_clusters }
 import ./conversion { Conversion }
 import ./conversion_spec { is_converted_band }
 import ./edges { Edges }
 import ./ends { Ends }
 import ./jacobi { Point }
-import ./moments { Target }
-import ./polynomials { Polynomials }
 import ./problem { Problem }
-import ./request { Request, is_well_formed, target_of }
-import ./sample { Sample, shares }
+import ./request { Request, is_well_formed }
 
 // Why a rule, or one of its bands, has the size that it has.
 pub type Outcome =
@@ -39,17 +35,29 @@ pub type Band {
   internal readonly leeway: F64,
 }
   claim @count > 0 and @points.size == @count
-  claim every k in 1..@points.size { @points[k - 1].at < @points[k].at }
-  claim every point in @points { point.at.is_finite() and @low <= point.at <= @high }
-  claim every point in @points { point.weight.is_finite() and point.weight > 0.0 }
-  claim if @ends.fixes_low { @points[0].at == @low }
-  claim if @ends.fixes_high { @points[@count - 1].at == @high }
-  claim match @outcome {
-    :whole_sample => @degree == gaussian_degree(@count, :neither)
-    :as_requested => @degree == gaussian_degree(@count, @ends)
-    :limited_by_rounding | :limited_by_density => @degree == gaussian_degree(@count, @ends)
-      or (@degree == 0 and @count == if @ends is :both { 2 } else { 1 })
+  claim are_nodes_within(@points, @low, @high, @ends)
+  claim is_degree_for(@degree, @count, @ends, @outcome)
+
+// True if the places strictly increase between `low` and `high` and include the fixed ends, and
+// each has a positive weight.
+spec fn are_nodes_within(points: [Point], low: F64, high: F64, ends: Ends) -> Bool {
+  points.size > 0
+    and (every k in 1..points.size { points[k - 1].at < points[k].at })
+    and (every point in points { point.at.is_finite() and low <= point.at <= high })
+    and (every point in points { point.weight.is_finite() and point.weight > 0.0 })
+    and (if ends.fixes_low { points[0].at == low })
+    and (if ends.fixes_high { points[points.size - 1].at == high })
+}
+
+// True if a band of this many nodes may report the degree.
+spec fn is_degree_for(degree: Int, count: Int, ends: Ends, outcome: Outcome) -> Bool {
+  match outcome {
+    :whole_sample => degree == gaussian_degree(count, :neither)
+    :as_requested => degree == gaussian_degree(count, ends)
+    :limited_by_rounding | :limited_by_density => degree == gaussian_degree(count, ends)
+      or (degree == 0 and count == if ends is :both { 2 } else { 1 })
   }
+}
 
 pub spec fn gaussian_degree(size: Int, ends: Ends) -> Int {
   match ends {
@@ -59,20 +67,21 @@ pub spec fn gaussian_degree(size: Int, ends: Ends) -> Int {
   }
 }
 
-// True if the band is the one that was asked for and has no more nodes, and its label is truthful.
-pub spec fn answers(band: Band, request: Request) -> Bool {
-  full_degree = gaussian_degree(request.count, request.ends)
-  (band.low, band.high, band.ends) == (request.edges.low, request.edges.high, request.ends)
-    and identical(band.share, request.share)
-    and (every point in band.points { request.low <= point.at <= request.high })
-    and band.count <= request.count
-    and match band.outcome {
-      :as_requested => band.count == request.count and band.degree == full_degree
-      // That these are all of the sample's values is claimed where those are known.
-      :whole_sample =>
-        band.points[0].at == request.low and band.points[band.count - 1].at == request.high
-      :limited_by_rounding | :limited_by_density => band.degree < full_degree
-    }
+// If this were `pub`, every importer would have to prove its requirements again.
+internal fn Band.new(
+  take points: List<Point>,
+  edges: Edges,
+  ends: Ends,
+  share: F64,
+  degree: Size,
+  outcome: Outcome,
+  leeway: F64,
+) -> Band {
+  proved require are_nodes_within(points, edges.low, edges.high, ends)
+  proved require is_degree_for(degree, points.size, ends, outcome)
+
+  Edges { low, high } = edges
+  Band { low, high, share, count: points.size, degree, outcome, ends, points, leeway }
 }
 
 // Returns the same band in other units.
@@ -98,196 +107,11 @@ internal fn Band.lands_on(self, edge: F64, conversion: Conversion) -> Bool {
   @points.any(point => point.at != edge and conversion.place(point.at) == conversion.place(edge))
 }
 
-// Returns the largest rule that reproduces the sample's own moments.
-pub fn band_for_sample(sample: Sample, request: Request) -> Band {
-  require request.count >= request.ends.fewest_nodes()
-  claim succeeds or fails Problem.nothing_verified
-  claim if succeeds {
-    answers(result, request)
-      and result.outcome is :as_requested | :limited_by_rounding
-      and is_largest_verified(result, sample, target_of(sample, request), request)
-  }
-
-  largest_rule(sample, target_of(sample, request), request)
-}
-
 // Returns the band that has a node for each of a sample's points.
 internal fn whole_band(points: [Point], request: Request) -> Band {
-  // If this function were `pub`, every importer would have to prove this again.
   proved require is_well_formed(points, points.size, request) and request.fits_edges()
 
-  Band {
-    low: request.edges.low,
-    high: request.edges.high,
-    share: request.share,
-    count: points.size,
-    degree: 2 * points.size - 1,
-    outcome: :whole_sample,
-    ends: request.ends,
-    points,
-    // Its nodes are the values themselves, however those are rounded.
-    leeway: F64.infinity(),
-  }
-}
-
-// Returns the largest rule that meets the target, with no more nodes than were requested.
-pub fn largest_rule(sample: Sample, target: Target, request: Request) -> Band {
-  require request.count >= request.ends.fewest_nodes() and request.fits_edges()
-  claim succeeds or fails Problem.nothing_verified
-  claim if succeeds {
-    answers(result, request) and result.outcome is not :whole_sample
-  }
-
-  // The density is only blamed if the target has too few moments for any better rule, and rounding
-  // only if it has enough for one.
-  claim if succeeds and result.outcome is not :as_requested {
-    (result.outcome is :limited_by_rounding)
-      == any size in request.ends.fewest_nodes()..request.count + 1 {
-        result.degree < gaussian_degree(size, request.ends) <= target.degree()
-      }
-  }
-
-  claim if succeeds {
-    is_largest_verified(result, sample, target, request)
-  } else {
-    every size in 0..request.count + 1 { not would_pass(size, sample, target, request) }
-  }
-
-  Request { count, ends, edges, share, .. } = request
-  attempts = attempts_up_to(target.degree(), count, ends)
-  (best_size, best_degree) = attempts[0]
-  polynomials = Polynomials.new(sample, target.frame, Request { ..request, count: best_size })
-  for tried, (size, degree) in attempts {
-    invariant every k in 0..tried {
-      (larger, needed) = attempts[k]
-      if needed == gaussian_degree(larger, ends) { not would_pass(larger, sample, target, request) }
-    }
-
-    points = candidate(size, polynomials, sample, target, request) else continue
-    if not is_well_formed(points, size, request) { continue }
-
-    // The very weights that are returned are judged, since a rare band's may have underflowed.
-    within_band = shares(points, share)
-    if not target.is_met(within_band, degree) or not sample.is_interlaced_by(within_band) {
-      continue
-    }
-
-    prove every larger in 0..count + 1 {
-      if would_pass(larger, sample, target, request) { gaussian_degree(larger, ends) <= degree }
-    }
-
-    return Band {
-      low: edges.low,
-      high: edges.high,
-      share,
-      count: size,
-      degree,
-      outcome: if degree < best_degree {
-        :limited_by_rounding
-      } else if degree < ends.degree(count) {
-        :limited_by_density
-      } else {
-        :as_requested
-      },
-      ends,
-      points,
-      leeway: target.leeway(points, degree, edges.low.is_finite() and edges.high.is_finite()),
-    }
-  }
-
-  fail Problem.nothing_verified
-}
-
-// True if the points, whose weights add up to `share`, have the band's moments and interlace its
-// data.
-spec fn is_verified(
-  points: [Point],
-  share: F64,
-  degree: Size,
-  sample: Sample,
-  target: Target,
-) -> Bool {
-  within_band = points.map(point => Point { at: point.at, weight: point.weight / share })
-  points.size <= Size.max_items()
-    and target.is_met(within_band, degree)
-    and sample.is_interlaced_by(within_band)
-}
-
-// True if the band's own nodes and weights pass verification, and no better rule would have.
-pub spec fn is_largest_verified(
-  band: Band,
-  sample: Sample,
-  target: Target,
-  request: Request,
-) -> Bool {
-  opaque
-
-  is_verified(band.points, band.share, band.degree, sample, target)
-    and every size in 0..request.count + 1 {
-      if would_pass(size, sample, target, request) {
-        size <= band.count and gaussian_degree(size, request.ends) <= band.degree
-      }
-    }
-}
-
-// True if the rule of this size can be built, and passes verification at its full degree.
-pub spec fn would_pass(size: Int, sample: Sample, target: Target, request: Request) -> Bool {
-  degree = gaussian_degree(size, request.ends)
-  if not (request.ends.fewest_nodes() <= size <= request.count) or degree > target.degree() {
-    return false
-  }
-
-  attempts = attempts_up_to(target.degree(), request.count, request.ends)
-  (best_size, _) = attempts.first() else return false
-  polynomials = Polynomials.new(sample, target.frame, Request { ..request, count: best_size })
-  candidate(size, polynomials, sample, target, request) is some(points)
-    and is_well_formed(points, size, request)
-    and is_verified(points, request.share, degree, sample, target)
-}
-
-// Lists each size with the degree that it has to reach, best first. The last resort is only right
-// for a constant, and is for data whose mean doesn't exist or is too far from any F64.
-fn attempts_up_to(max_degree: Size, count: Size, ends: Ends) -> List<(Size, Size)> {
-  require count >= ends.fewest_nodes()
-  claim result.size > 0
-  claim every (size, degree) in result {
-    ends.fewest_nodes() <= size <= count
-      and (degree == gaussian_degree(size, ends) or (degree == 0 and size == ends.fewest_nodes()))
-  }
-
-  claim every (_, degree) in result { degree <= max_degree }
-  claim every j in 0..result.size {
-    every i in 0..j { result[i].1 >= result[j].1 }
-  }
-
-  claim every size in ends.fewest_nodes()..count + 1 {
-    if gaussian_degree(size, ends) <= max_degree {
-      any attempt in result {
-        attempt.0 == size and attempt.1 == gaussian_degree(size, ends)
-      }
-    }
-  }
-
-  var attempts = List<(Size, Size)>()
-  for size in reverse ends.fewest_nodes()..count + 1 {
-    invariant every (_, degree) in attempts { degree >= gaussian_degree(size, ends) }
-
-    if ends.degree(size) <= max_degree { attempts.push((size, ends.degree(size))) }
-  }
-
-  attempts.push((ends.fewest_nodes(), 0))
-  attempts
-}
-
-// Returns the rule of this size for the search to verify. Its weights add up to the band's share.
-fn candidate(
-  size: Size,
-  polynomials: Polynomials,
-  sample: Sample,
-  target: Target,
-  request: Request,
-) -> List<Point>? {
-  var points = try repair_clusters(try polynomials.rule(size), sample, target, request)
-  for edit point in points { point.weight *= request.share }
-  points
+  // Its nodes are the values themselves, however those are rounded, so its leeway has no limit.
+  Request { edges, ends, share, .. } = request
+  Band.new(points, edges, ends, share, 2 * points.size - 1, :whole_sample, F64.infinity())
 }

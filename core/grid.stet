@@ -1,13 +1,14 @@
 // Smolyak's sparse grids: signed sums of small product rules, which reach a total degree with far
 // fewer points than the product of the full rules has.
 
-import ./band { Band, band_for_sample }
+import ./band { Band }
 import ./ends { Ends }
 import ./frame { Frame }
 import ./jacobi { Point }
 import ./request { Request }
 import ./rule { Rule }
 import ./sample { Sample, frame_of }
+import ./search { band_for_sample }
 import ./total { Total }
 
 // Each point has a coordinate for each input, and no point is listed twice. The weights add up to

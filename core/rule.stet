@@ -2,10 +2,7 @@
 
 part rule_lemmas
 
-import ./band {
-  Band, Outcome, answers, band_for_sample, gaussian_degree, is_largest_verified, largest_rule,
-  whole_band,
-}
+import ./band { Band, Outcome, gaussian_degree, whole_band }
 import ./conversion { Conversion }
 import ./conversion_spec { are_converted_bands, is_converted, keeps_off_cuts, rule_follows_bands }
 import ./cuts { Cuts, Run, avoids, encloses, is_division, is_uncut, share_a_band, sizes_of }
@@ -16,6 +13,7 @@ import ./moments { Target }
 import ./problem { Problem }
 import ./request { Request, is_well_formed }
 import ./sample { Sample, frame_of }
+import ./search { answers, band_for_sample, is_largest_verified, largest_rule }
 import ./sharing { share_nodes }
 import ./total { Total }
 
