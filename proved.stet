@@ -4,7 +4,7 @@
 import ./core/cuts { Cuts }
 import ./core/density { first_spans }
 import ./core/density_bands { Integrator }
-import ./core/rule { serves_requests }
+import ./core/density_rule { serves_requests }
 import ./quadrature { Options, Rule, is_density_request, is_request }
 
 pub type DensityFailure {}

@@ -8,15 +8,17 @@ import ./core/conversion { Conversion }
 import ./core/conversion_spec { is_converted, keeps_off_cuts }
 import ./core/cuts { Cuts }
 import ./core/density_bands { Integrator }
+import ./core/density_rule { nodes_stay_off, rule_for_density, stays_off }
 import ./core/edges { Edges }
 import ./core/ends
 import ./core/grid { is_in_range }
 import ./core/problem
-import ./core/rule { keeps_bands_of, nodes_stay_off, points_of, stays_off }
+import ./core/rule { points_of }
 import ./core/sample {
   Sample, first_appearances, has_value, is_sample, is_significant, is_support,
   no_more_than_distinct,
 }
+import ./core/sample_rule { keeps_bands_of, rule_for_sample }
 
 pub type Band = band.Band
 pub type Ends = ends.Ends
@@ -108,7 +110,7 @@ pub fn from_weighted_sample(
   // at the caller's tolerance, and no larger one would have been.
   claim if succeeds {
     (sample, cuts) = (Sample.new(values, weights), Cuts.new(options.cuts))
-    identical(result, rule.rule_for_sample(sample, cuts, count, options.ends, options.tolerance))
+    identical(result, rule_for_sample(sample, cuts, count, options.ends, options.tolerance))
   }
 
   claim if succeeds and result.outcome is :whole_sample {
@@ -123,7 +125,7 @@ pub fn from_weighted_sample(
   }
 
   // `rule_for_sample` tests this as it runs, but a whole sample's proof doesn't rest on that test.
-  claim before rule.rule_for_sample(sample: given) {
+  claim before rule_for_sample(sample: given) {
     given.low().is_finite() and given.high().is_finite()
   }
 
@@ -131,7 +133,7 @@ pub fn from_weighted_sample(
   cuts = Cuts.new(options.cuts)
   sample = Sample.new(values, weights)
   proof no_more_than_distinct(sample.points, values)
-  built = rule.rule_for_sample(sample, cuts, count, options.ends, options.tolerance)
+  built = rule_for_sample(sample, cuts, count, options.ends, options.tolerance)
   prove if built.outcome is :whole_sample { identical(built.nodes, sample.places()) }
   built
 }
@@ -188,7 +190,7 @@ pub fn from_density<E>(
   bands = integrator.with_weight(cuts.divide_range(range), density)
   requests = cuts.requests_for(bands, range, count, options.ends, options.tolerance)
   settled = integrator.settle_each(requests, density)
-  built = rule.rule_for_density(settled, requests, range, options.ends, options.tolerance)
+  built = rule_for_density(settled, requests, range, options.ends, options.tolerance)
   proof nodes_stay_off(built, settled, requests, cuts.places)
   built
 }

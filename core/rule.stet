@@ -2,19 +2,13 @@
 
 part rule_lemmas
 
-import ./band { Band, Outcome, gaussian_degree, whole_band }
+import ./band { Band, Outcome, gaussian_degree }
 import ./conversion { Conversion }
 import ./conversion_spec { are_converted_bands, is_converted, keeps_off_cuts, rule_follows_bands }
-import ./cuts { Cuts, Run, avoids, encloses, is_division, is_uncut, share_a_band, sizes_of }
 import ./edges { Edges }
 import ./ends { Ends }
 import ./jacobi { Point }
-import ./moments { Target }
 import ./problem { Problem }
-import ./request { Request, is_well_formed }
-import ./sample { Sample, frame_of }
-import ./search { answers, band_for_sample, is_largest_verified, largest_rule }
-import ./sharing { share_nodes }
 import ./total { Total }
 
 pub type Origin = sample | density
@@ -106,7 +100,7 @@ pub fn Rule.integral<E>(self, model: fn(F64) -> F64 fails E) -> F64 fails E {
   @total_weight * @mean(model)
 }
 
-fn join(
+internal fn join(
   take bands: List<Band>,
   range: Edges,
   ends: Ends,
@@ -165,14 +159,14 @@ pub fn converted(rule: Rule, conversion: Conversion) -> Rule {
   built
 }
 
-fn are_in_order(bands: [Band]) -> Bool {
+internal fn are_in_order(bands: [Band]) -> Bool {
   every k in 1..bands.size {
     bands[k - 1].points[bands[k - 1].count - 1].at < bands[k].points[0].at
   }
 }
 
 // True if the bands are within the range, and the outer ones have its fixed ends.
-fn fit_range(bands: [Band], range: Edges, ends: Ends) -> Bool {
+internal fn fit_range(bands: [Band], range: Edges, ends: Ends) -> Bool {
   bands.size > 0
     and (bands[0].low == range.low or not ends.fixes_low)
     and (bands[bands.size - 1].high == range.high or not ends.fixes_high)
@@ -182,7 +176,7 @@ fn fit_range(bands: [Band], range: Edges, ends: Ends) -> Bool {
 }
 
 // For a sample's bands this is proved, and for others it's checked.
-fn check_joinable(bands: [Band], range: Edges, ends: Ends) {
+internal fn check_joinable(bands: [Band], range: Edges, ends: Ends) {
   require are_in_order(bands) and fit_range(bands, range, ends)
 }
 
@@ -226,230 +220,4 @@ fn joint_outcome(bands: [Band]) -> Outcome {
   if bands.any(band => band.outcome is :limited_by_density) { return :limited_by_density }
   if bands.any(band => band.outcome is :limited_by_rounding) { return :limited_by_rounding }
   if bands.all(band => band.outcome is :whole_sample) { :whole_sample } else { :as_requested }
-}
-
-pub fn rule_for_sample(sample: Sample, cuts: Cuts, count: Int, ends: Ends, tolerance: F64) -> Rule {
-  // As a `proved require`, this would make every importer prove much of the package again.
-  require sample.low().is_finite() and sample.high().is_finite()
-
-  spec needed = cuts.divide_sample(sample).size
-
-  claim needed <= sample.points.size and (needed == 1 or cuts.places.size > 0)
-  claim if count >= needed and count >= ends.fewest_nodes() {
-    succeeds or (fails Problem.nothing_verified and sample.points.size > count)
-  } else {
-    fails
-  }
-
-  claim if succeeds {
-    result.answers(count, ends) and result.nodes.size <= sample.points.size
-  }
-
-  claim if succeeds { result.outcome is not :limited_by_density }
-  claim if succeeds { result.low == sample.low() and result.high == sample.high() }
-  claim if succeeds {
-    (result.outcome is :whole_sample) == (sample.points.size <= count)
-  }
-
-  claim if succeeds and result.outcome is :whole_sample {
-    identical(points_of(result), sample.points)
-  }
-
-  claim if succeeds { keeps_bands_of(result, sample.places(), cuts.places) }
-  claim if succeeds {
-    serves_sample(result.bands, sample, cuts, count, ends, tolerance)
-  }
-
-  claim if succeeds { identical(result.tolerance, tolerance) }
-
-  runs = cuts.divide_sample(sample)
-  counts = share_nodes(sizes_of(runs), count, ends)
-  var bands = List<Band>()
-  for k, run in runs {
-    invariant bands.size == k and every i, band in bands {
-      serves_run(band, sample, runs[i], counts[i], ends.of_band(i, runs.size), tolerance)
-    }
-
-    invariant every i, band in bands { fits_run(band, sample, runs[i], counts[i]) }
-    invariant every i, band in bands { band.ends == ends.of_band(i, runs.size) }
-
-    bands.push(band_for_run(sample, run, counts[k], ends.of_band(k, runs.size), tolerance))
-  }
-
-  prove serves_sample(bands, sample, cuts, count, ends, tolerance)
-  range = Edges { low: sample.low(), high: sample.high() }
-  proof runs_are_joinable(bands, sample, runs, counts, cuts.places, ends)
-  built = join(bands, range, ends, tolerance, sample.total_weight, :sample)
-  proof counts_add_up(built, counts)
-  proof whole_bands_add_up(built, sample, runs, counts, cuts.places)
-  proof nodes_keep_to_runs(built, sample, runs, counts, cuts.places)
-  built
-}
-
-// True if no cut is inside a band, each node shares its band with one of the places, and each place
-// shares its band with a node.
-pub spec fn keeps_bands_of(rule: Rule, places: [F64], cuts: [F64]) -> Bool {
-  (every band in rule.bands { is_uncut(band.low, band.high, cuts) })
-    and (every node in rule.nodes {
-      any x in places { share_a_band(x, node, cuts) }
-    })
-    and (every x in places {
-      any node in rule.nodes { share_a_band(x, node, cuts) }
-    })
-}
-
-// True if there's a band for each of the sample's, which was asked for its share of the nodes.
-pub spec fn serves_sample(
-  bands: [Band],
-  sample: Sample,
-  cuts: Cuts,
-  count: Int,
-  ends: Ends,
-  tolerance: F64,
-) -> Bool {
-  opaque
-
-  if not (0 < count <= Int.max_value()) { return false }
-
-  runs = cuts.divide_sample(sample)
-  counts = share_nodes(sizes_of(runs), count, ends) catch _ { return false }
-  bands.size == runs.size
-    and counts.size == runs.size
-    and runs.size <= Size.max_items()
-    and every k, band in bands {
-      serves_run(band, sample, runs[k], counts[k], ends.of_band(k, runs.size), tolerance)
-    }
-}
-
-// True if the band is the run's points themselves, or else the largest rule that's verified against
-// them.
-spec fn serves_run(
-  band: Band,
-  sample: Sample,
-  run: Run,
-  count: Int,
-  ends: Ends,
-  tolerance: F64,
-) -> Bool {
-  opaque
-
-  if not (run.start < run.end <= sample.points.size and 1 <= count <= run.end - run.start) {
-    return false
-  }
-
-  points = sample.points[run.start..run.end]
-  (low, high) = (points[0].at, points[points.size - 1].at)
-  request = Request { count, ends, low, high, tolerance, edges: run.edges, share: band.share }
-  answers(band, request)
-    and if count == points.size {
-      band.outcome is :whole_sample and identical(band.points, points)
-    } else if points.size == sample.points.size {
-      band.share == 1.0 and is_largest_for(band, sample, request)
-    } else {
-      own = Sample.of_points(points) catch _ { return false }
-      identical(band.share, own.total_weight) and is_largest_for(band, own, request)
-    }
-}
-
-spec fn is_largest_for(band: Band, own: Sample, request: Request) -> Bool {
-  degree = gaussian_degree(request.count, request.ends)
-  0 <= degree <= 2 * Size.max_items()
-    and is_largest_verified(
-      band,
-      own,
-      Target.new(own.points, frame_of(own), degree, request.tolerance),
-      request,
-    )
-}
-
-// The nodes stay between the run's own least and greatest values, which keeps them off the cuts.
-fn band_for_run(sample: Sample, run: Run, count: Size, ends: Ends, tolerance: F64) -> Band {
-  require run.end <= sample.points.size and 1 <= count <= run.end - run.start
-  proved require sample.low().is_finite() and sample.high().is_finite() and encloses(run, sample)
-  proved require run.start == 0 or not ends.fixes_low
-  proved require run.end == sample.points.size or not ends.fixes_high
-  claim succeeds or (fails Problem.nothing_verified and count < run.end - run.start)
-  claim if succeeds { serves_run(result, sample, run, count, ends, tolerance) }
-  claim if succeeds { fits_run(result, sample, run, count) }
-
-  points = sample.points[run.start..run.end]
-  (low, high) = (points[0].at, points[points.size - 1].at)
-  request = Request { count, ends, low, high, tolerance, edges: run.edges }
-  if points.size == sample.points.size { return band_for_points(points, sample, request) }
-
-  own = Sample.of_points(points)
-  band_for_points(points, own, Request { ..request, share: own.total_weight })
-}
-
-// `own` has the same points, with weights that add up to 1.
-fn band_for_points(points: [Point], own: Sample, request: Request) -> Band {
-  proved require is_well_formed(points, points.size, request) and request.fits_edges()
-
-  if points.size <= request.count {
-    whole_band(points, request)
-  } else {
-    band_for_sample(own, request)
-  }
-}
-
-// `settled` has what was integrated for each request.
-pub fn rule_for_density(
-  settled: [(Sample, Target)],
-  requests: [Request],
-  range: Edges,
-  ends: Ends,
-  tolerance: F64,
-) -> Rule {
-  require settled.size == requests.size
-  claim if succeeds {
-    result.answers(requests.sum(request => request.count), ends)
-      and result.outcome is not :whole_sample
-  }
-
-  claim if succeeds {
-    result.low == range.low and result.high == range.high and identical(result.tolerance, tolerance)
-  }
-
-  claim if succeeds { serves_requests(result.bands, settled, requests) }
-
-  total = settled.sum(((sample, _)) => sample.total_weight)
-  var bands = List<Band>()
-  for k, (sample, target) in settled {
-    invariant bands.size == k and every i, band in bands {
-      band.outcome is not :whole_sample and serves_request(band, settled[i], requests[i])
-    }
-
-    request = Request { ..requests[k], share: sample.total_weight / total }
-    bands.push(largest_rule(sample, target, request))
-  }
-
-  check_joinable(bands, range, ends)
-  built = join(bands, range, ends, tolerance, total, :density)
-  proof counts_add_up(built, requests.map(request => Int(request.count)))
-  built
-}
-
-// True if each band is the largest rule that's verified against what was integrated for it.
-pub spec fn serves_requests(
-  bands: [Band],
-  settled: [(Sample, Target)],
-  requests: [Request],
-) -> Bool {
-  bands.size == requests.size
-    and settled.size == requests.size
-    and every k, band in bands { serves_request(band, settled[k], requests[k]) }
-}
-
-spec fn serves_request(band: Band, settled: (Sample, Target), wanted: Request) -> Bool {
-  request = Request { ..wanted, share: band.share }
-  answers(band, request) and is_largest_verified(band, settled.0, settled.1, request)
-}
-
-// True if no cut is inside a band, and no node is on one unless it's a fixed end.
-pub spec fn stays_off(rule: Rule, cuts: [F64]) -> Bool {
-  (every band in rule.bands { is_uncut(band.low, band.high, cuts) }) and every node in rule.nodes {
-    (every cut in cuts { node != cut })
-      or (rule.ends.fixes_low and node == rule.low)
-      or (rule.ends.fixes_high and node == rule.high)
-  }
 }
