@@ -4,7 +4,7 @@
 pub module
 
 import ./core/band
-import ./core/conversion { Conversion }
+import ./core/conversion { Conversion, converted }
 import ./core/conversion_spec { is_converted, keeps_off_cuts }
 import ./core/cuts { Cuts }
 import ./core/density_bands { Integrator }
@@ -211,10 +211,7 @@ pub fn convert(original: Rule, scale: F64, shift: F64) -> Rule fails Problem {
     succeeds or fails Problem.overflow or fails Problem.nodes_collide or fails Problem.too_coarse
   }
 
-  if not scale.is_finite() { fail Problem.bad_scale }
-  if not shift.is_finite() { fail Problem.bad_shift }
-
-  rule.converted(original, Conversion { scale, shift })
+  converted(original, Conversion.new(scale, shift))
 }
 
 // Returns a grid for independent inputs, with one coordinate for each rule, that's right for every

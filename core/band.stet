@@ -1,11 +1,8 @@
 // One band of a rule: the nodes between two neighboring cuts, and how far they can be trusted.
 
-import ./conversion { Conversion }
-import ./conversion_spec { is_converted_band }
 import ./edges { Edges }
 import ./ends { Ends }
 import ./jacobi { Point }
-import ./problem { Problem }
 import ./request { Request, is_well_formed }
 
 // Why a rule, or one of its bands, has the size that it has.
@@ -82,29 +79,6 @@ internal fn Band.new(
 
   Edges { low, high } = edges
   Band { low, high, share, count: points.size, degree, outcome, ends, points, leeway }
-}
-
-// Returns the same band in other units.
-internal fn Band.converted(self, conversion: Conversion) -> Band {
-  claim succeeds or fails Problem.overflow or fails Problem.nodes_collide
-  claim if succeeds {
-    is_converted_band(result, self, conversion.scale, conversion.shift)
-  }
-
-  Edges { low, high } = conversion.edges(@low, @high)
-  points = conversion.points(@points)
-  if not points.all(point => point.at.is_finite()) { fail Problem.overflow }
-  if not (every k in 1..points.size { points[k - 1].at < points[k].at }) {
-    fail Problem.nodes_collide
-  }
-
-  leeway = conversion.leeway(@leeway, @points)
-  Band { ..self, low, high, ends: conversion.ends(@ends), points, leeway }
-}
-
-// Returns whether the conversion would put a node on this edge that isn't on it now.
-internal fn Band.lands_on(self, edge: F64, conversion: Conversion) -> Bool {
-  @points.any(point => point.at != edge and conversion.place(point.at) == conversion.place(edge))
 }
 
 // Returns the band that has a node for each of a sample's points.

@@ -1,14 +1,11 @@
 // A one-dimensional rule, which is the rules of its bands side by side.
 
-part rule_lemmas
+part rule_spec
 
 import ./band { Band, Outcome, gaussian_degree }
-import ./conversion { Conversion }
-import ./conversion_spec { are_converted_bands, is_converted, keeps_off_cuts, rule_follows_bands }
 import ./edges { Edges }
 import ./ends { Ends }
 import ./jacobi { Point }
-import ./problem { Problem }
 import ./total { Total }
 
 pub type Origin = sample | density
@@ -53,38 +50,6 @@ pub type Rule {
   claim any band in @bands { band.outcome == @outcome }
   claim every band in @bands { severity(band.outcome) <= severity(@outcome) }
 
-spec fn severity(outcome: Outcome) -> Int {
-  match outcome {
-    :whole_sample => 0
-    :as_requested => 1
-    :limited_by_rounding => 2
-    :limited_by_density => 3
-  }
-}
-
-pub spec fn points_in(bands: [Band]) -> [Point] { bands.flat_map(band => band.points) }
-
-spec fn are_points_of(bands: [Band], nodes: [F64], weights: [F64]) -> Bool {
-  identical(nodes, points_in(bands).map(point => point.at))
-    and identical(weights, points_in(bands).map(point => point.weight))
-}
-
-// True if the rule has the ends that were asked for and no more nodes, and its label is truthful.
-// With several bands, it's each of them that answers for its degree.
-pub spec fn Rule.answers(self, count: Int, ends: Ends) -> Bool {
-  full_degree = gaussian_degree(count, ends)
-  @ends == ends and @nodes.size <= count and match @outcome {
-    :as_requested => @nodes.size == count and (@bands.size > 1 or @degree == full_degree)
-    // That these are all of the sample's values is claimed where those are known, by `fits_sample`.
-    :whole_sample => @nodes[0] == @low and @nodes[@nodes.size - 1] == @high
-    :limited_by_rounding | :limited_by_density => @bands.size > 1 or @degree < full_degree
-  }
-}
-
-pub spec fn points_of(rule: Rule) -> [Point] {
-  range_list(0, rule.nodes.size).map(k => Point { at: rule.nodes[k], weight: rule.weights[k] })
-}
-
 // Returns whether the rule is right for every polynomial of this degree.
 pub fn Rule.reaches(self, degree: Int) -> Bool { degree <= @degree or @outcome is :whole_sample }
 
@@ -100,6 +65,7 @@ pub fn Rule.integral<E>(self, model: fn(F64) -> F64 fails E) -> F64 fails E {
   @total_weight * @mean(model)
 }
 
+// Returns the rule that has these bands. Every rule is made here.
 internal fn join(
   take bands: List<Band>,
   range: Edges,
@@ -133,32 +99,6 @@ internal fn join(
   }
 }
 
-// Returns the same rule in other units.
-pub fn converted(rule: Rule, conversion: Conversion) -> Rule {
-  claim succeeds
-    or fails Problem.overflow
-    or fails Problem.nodes_collide
-    or fails Problem.too_coarse
-  claim if succeeds {
-    is_converted(result, rule, conversion.scale, conversion.shift)
-  }
-
-  claim if succeeds { keeps_off_cuts(rule, conversion.scale, conversion.shift) }
-
-  size = rule.bands.size
-  bands = List.filled_by(size, k => rule.bands[conversion.source(k, size)].converted(conversion))
-  prove are_converted_bands(bands, rule.bands, conversion.scale, conversion.shift)
-  range = conversion.edges(rule.low, rule.high)
-  if not are_in_order(bands) or rule.lands_on_a_cut(conversion) { fail Problem.nodes_collide }
-  if not bands.all(band => band.leeway >= 0.0) { fail Problem.too_coarse }
-
-  ends = conversion.ends(rule.ends)
-  check_joinable(bands, range, ends)
-  built = join(bands, range, ends, rule.tolerance, rule.total_weight, rule.origin)
-  proof rule_follows_bands(built, rule, conversion.scale, conversion.shift)
-  built
-}
-
 internal fn are_in_order(bands: [Band]) -> Bool {
   every k in 1..bands.size {
     bands[k - 1].points[bands[k - 1].count - 1].at < bands[k].points[0].at
@@ -175,21 +115,13 @@ internal fn fit_range(bands: [Band], range: Edges, ends: Ends) -> Bool {
     }
 }
 
-// For a sample's bands this is proved, and for others it's checked.
+// Panics unless the bands can be joined, which only a bug could cause. `join` asks for a proof of
+// that, and a sample's bands have one. A density's or a conversion's don't, so they go through here
+// first. It's a function so that it can have a `require`, which is tested as the program runs, and
+// which the caller's proof can then rely on.
 internal fn check_joinable(bands: [Band], range: Edges, ends: Ends) {
   require are_in_order(bands) and fit_range(bands, range, ends)
 }
-
-fn Rule.lands_on_a_cut(self, conversion: Conversion) -> Bool {
-  @bands.any(band => {
-    (@may_be_cut_at(band.low) and band.lands_on(band.low, conversion))
-      or (@may_be_cut_at(band.high) and band.lands_on(band.high, conversion))
-  })
-}
-
-// A cut at a density's own end leaves no trace in the rule. One at a sample's has a node on it, so
-// no other node can get there.
-fn Rule.may_be_cut_at(self, edge: F64) -> Bool { @low < edge < @high or @origin is :density }
 
 fn nodes_and_weights(bands: [Band]) -> (List<F64>, List<F64>) {
   proved require are_in_order(bands)
@@ -204,16 +136,6 @@ fn nodes_and_weights(bands: [Band]) -> (List<F64>, List<F64>) {
   }
 
   (nodes, weights)
-}
-
-// True if the nodes increase from the first band's first to the last band's last.
-spec fn are_in_line(bands: [Band], nodes: [F64]) -> Bool {
-  last = bands.last() else return nodes.size == 0
-  nodes.size == bands.sum(band => band.count)
-    and nodes.size > 0
-    and nodes[0] == bands[0].points[0].at
-    and nodes[nodes.size - 1] == last.points[last.count - 1].at
-    and every k in 1..nodes.size { nodes[k - 1] < nodes[k] }
 }
 
 fn joint_outcome(bands: [Band]) -> Outcome {

@@ -169,4 +169,19 @@ proof fn nodes_keep_to_runs(rule: Rule, sample: Sample, runs: [Run], counts: [In
   prove every band in rule.bands {
     any node in rule.nodes { identical(node, band.points[0].at) }
   }
+
+  prove every k, run in runs {
+    every i in run.start..run.end {
+      any node in rule.nodes { share_a_band(sample.places()[i], node, cuts) }
+    }
+  } by {
+    prove any node in rule.nodes { identical(node, rule.bands[k].points[0].at) }
+    prove share_a_band(sample.places()[i], rule.bands[k].points[0].at, cuts)
+  }
+
+  prove every i in 0..sample.points.size {
+    any node in rule.nodes { share_a_band(sample.places()[i], node, cuts) }
+  } by {
+    prove any k in 0..runs.size { runs[k].start <= i < runs[k].end }
+  }
 }
