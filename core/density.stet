@@ -6,10 +6,13 @@ import ./edges { Edges }
 import ./frame { Frame }
 import ./jacobi { Point }
 import ./moments { Moment, Target, blur, moments_of }
-import ./pieces { Piece, Ray, Span, spans_between, spans_beyond, tip_shrinkage }
+import ./pieces { Piece }
 import ./problem { Problem }
+import ./ray { Ray }
 import ./request { Request }
 import ./sample { Sample, median, shares }
+import ./scan { spans_beyond }
+import ./spans { Span, spans_between, tip_shrinkage }
 
 // Pieces are split until their errors add up to this share of what's allowed. The margin is for a
 // jump, where the two opinions can be closer to each other than to the truth.
@@ -120,7 +123,7 @@ fn check_flaws(pieces: [Piece], total: F64, tolerance: F64) {
 }
 
 fn sample_all<E>(spans: [Span], density: fn(F64) -> F64 fails E) -> List<Piece> {
-  var pieces = spans.map(span => span.sample(density))
+  var pieces = spans.map(span => Piece.of(span, density))
 
   // An empty tip is kept, since the weight may all be closer to the edge than it has looked.
   pieces.retain(piece => piece.span is :tip(_, _) or piece.fine.size + piece.rough.size > 0)

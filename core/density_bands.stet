@@ -4,10 +4,12 @@
 import ./density { edges_within, first_spans, rough_weight, settle }
 import ./edges { Edges }
 import ./moments { Target }
-import ./pieces { Ray, Span, farthest_reached }
 import ./problem { Problem }
+import ./ray { Ray }
 import ./request { Request }
 import ./sample { Sample }
+import ./scan { farthest_reached }
+import ./spans { Span }
 
 // Each band has all of `max_splits`, so that a hard one costs the others nothing.
 //

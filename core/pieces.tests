@@ -1,3 +1,5 @@
+import ./spans { spans_between }
+
 fn weight_of(points: [Point]) -> F64 { points.sum(point => point.weight) }
 
 fn disagreement(piece: Piece) -> F64 { (weight_of(piece.fine) - weight_of(piece.rough)).abs() }
@@ -6,20 +8,20 @@ const from_zero = Ray { edge: 0.0, direction: 1.0 }
 
 test "the first spans cover the range once" {
   (low, high) = each((0.0, 1.0), (-7.0, -3.0), (1e9, 1e9 + 1.0), (0.0, 1e300))
-  total = spans_between(low, high).sum(span => weight_of(span.sample(_ => 1.0).fine))
+  total = spans_between(low, high).sum(span => weight_of(Piece.of(span, _ => 1.0).fine))
   expect (total / (high - low)).is_near(1.0, 1e-14)
 }
 
 test "a span's parts cover it once" {
   span = each(Span.tip(from_zero, 3.0), Span.panel(from_zero, 1.0, 4.0))
   parts = span.split() else panic("too small")
-  expect parts.sum(part => weight_of(part.sample(_ => 1.0).fine)).is_near(3.0, 1e-14)
+  expect parts.sum(part => weight_of(Piece.of(part, _ => 1.0).fine)).is_near(3.0, 1e-14)
 }
 
 test "the two opinions differ wherever a panel has a jump" {
   span = Span.panel(from_zero, 1.0, 2.0)
   for k in 1..2000 {
-    piece = span.sample(x => if x < 1.0 + F64(k) / 2000.0 { 1.0 } else { 0.0 })
+    piece = Piece.of(span, x => if x < 1.0 + F64(k) / 2000.0 { 1.0 } else { 0.0 })
     expect (weight_of(piece.fine) - F64(k) / 2000.0).abs() < 50.0 * disagreement(piece)
   }
 }
@@ -29,7 +31,7 @@ test "the two opinions differ wherever a panel has two jumps" {
   for second in 1..200 {
     for first in 1..second {
       (a, b) = (F64(first) / 200.0, F64(second) / 200.0)
-      piece = span.sample(x => F64(Int(x > 1.0 + a)) + rise * F64(Int(x > 1.0 + b)))
+      piece = Piece.of(span, x => F64(Int(x > 1.0 + a)) + rise * F64(Int(x > 1.0 + b)))
       error = weight_of(piece.fine) - (1.0 - a) - rise * (1.0 - b)
 
       // Splitting goes on until the opinions are within a hundredth of what's allowed.
@@ -39,16 +41,16 @@ test "the two opinions differ wherever a panel has two jumps" {
 }
 
 test "a tip finds the weight that's closer to the edge than any F64" {
-  piece = Span.tip(Ray { edge: 1.0, direction: -1.0 }, 1e-14).sample(x => (1.0 - x).pow(-0.9))
+  piece = Piece.of(Span.tip(Ray { edge: 1.0, direction: -1.0 }, 1e-14), x => (1.0 - x).pow(-0.9))
   expect weight_of(piece.fine).is_near(10.0 * 1e-14.pow(0.1), 1e-13) and disagreement(piece) < 1e-13
 }
 
 test "a tip whose weight is infinite isn't trusted" {
-  piece = Span.tip(from_zero, 1e-9).sample(x => 1.0 / x)
+  piece = Piece.of(Span.tip(from_zero, 1e-9), x => 1.0 / x)
   expect disagreement(piece) >= 1.0
 }
 
 test "a density has to be finite and not negative" {
   value = each(-1.0, F64.nan(), F64.infinity())
-  expect Span.tip(from_zero, 1.0).sample(_ => value) fails :bad_density(_)
+  expect Piece.of(Span.tip(from_zero, 1.0), _ => value) fails :bad_density(_)
 }
