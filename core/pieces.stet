@@ -128,10 +128,14 @@ fn Piece.doubting(take self, doubt: Point) -> Piece {
   self
 }
 
+// If a density falls as 1 / x^(1 + p), its weight beyond x is x times its height there, over p. A
+// tail is taken to have this p, so it falls barely faster than 1 / x, whose weight is infinite.
+const slowest_decay = 1.0 / 64.0
+
 // A generous guess at the weight in a tail. It's only ever a second opinion, so a moment that
 // depends on it, as an infinite one does, counts as unknown.
 fn tail_point<E>(ray: Ray, near: F64, density: fn(F64) -> F64 fails E) -> Point {
-  Point { at: ray.at(near), weight: near * height(ray, near, density) * 64.0 }
+  Point { at: ray.at(near), weight: near * height(ray, near, density) / slowest_decay }
 }
 
 // The margin keeps rounding from giving 1 / x, whose order is 0, a huge but finite weight.

@@ -3,10 +3,10 @@
 import ./problem { Problem }
 import ./ray { Ray, evaluate }
 import ./sample { is_weight }
-import ./spans { Span, first_tip_on, spans_out_to }
+import ./spans { Span, first_tip_on, narrowest_peak, spans_out_to }
 
 // Each probe of a scan is this much farther out than the last.
-const scan_ratio = 1.01
+const scan_ratio = 1.0 + narrowest_peak
 
 // A scan ends when it's this many times farther out than the last weight that it saw.
 const widest_gap = 1e12

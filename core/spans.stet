@@ -16,13 +16,19 @@ const first_tip = 1e-9
 // Splitting a tip makes it this many times shorter.
 pub const tip_shrinkage = 16.0
 
-// A panel's points are up to 4.75% of its width apart. So to see the peaks that README.md promises,
-// it can span this share of its ray's length, and this share of its distance from 0.
-const widest_of_ray = 1.0 / 24.0
-const widest_of_distance = 1.0 / 5.0
+// README.md promises to find a peak whose width is this share of its distance from 0. The panels,
+// the search toward infinity and the probes in a tip are all spaced by it.
+pub const narrowest_peak = 0.01
 
-// README.md promises those peaks down to 1e-30 from 0, and one that's there has a lower flank.
+// That promise holds down to 1e-30 from 0, and a peak that's there has a lower flank.
 pub const smallest_unit = 1e-31
+
+// A panel's points are up to 4.75% of its width apart, so it can be 20 times as wide as a peak that
+// it has to see. That's this share of its distance from 0.
+const widest_of_distance = 20.0 * narrowest_peak
+
+// A peak is also promised if it's a thousandth of a finite range, and a ray covers half of one.
+const widest_of_ray = 1.0 / 24.0
 
 // Returns the first spans between two edges. They shrink toward both, to find weight at any scale.
 pub fn spans_between(low: F64, high: F64) -> List<Span> {
