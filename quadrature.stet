@@ -1,5 +1,7 @@
-// Builds a few nodes and weights that reproduce the moments of a large sample, so that a costly
-// model needs only a handful of runs to give nearly the same average.
+// Builds a few nodes and weights that reproduce the moments of a large sample or a density, so that
+// a costly model needs only a handful of runs to give nearly the same average. Such a rule can be
+// cut at the model's thresholds, converted to other units, or combined with others in a sparse
+// grid.
 
 pub module
 

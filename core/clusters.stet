@@ -1,8 +1,9 @@
 // Repairs the nodes that rounding may have drowned, such as those beside a fill value of 1e20.
 //
 // A node may be off by about 1e-16 of the span of its rule's nodes. Values that are much closer
-// together than that span look like one point to every moment, so verification can't tell whether
-// their nodes are among them.
+// together than that span look like one point to every moment, so no moment shows whether their
+// nodes are among them. `Sample.is_interlaced_by` catches some that aren't, but not one that has
+// drifted into the gap beside them.
 
 import math
 import ./ends { Ends }
@@ -10,7 +11,7 @@ import ./jacobi { Point }
 import ./moments { Target }
 import ./polynomials { Polynomials }
 import ./request { Request, target_of }
-import ./sample { Sample, shares }
+import ./sample { Sample, with_weights_divided }
 
 // As shares of the span: how close a node is to the rest of its cluster, how far rounding may have
 // moved it, and how wide a cluster has to be for its nodes to have four digits left.
@@ -78,7 +79,7 @@ fn Cluster.own_rule(self, nodes: [Point], whole: Request) -> List<Point>? {
   share = nodes[@start..@end].sum(node => node.weight)
   request = Request { ..whole, count: @end - @start, ends }
   own = Sample.of_points(@points) catch _ { panic("a sample's points have weight") }
-  if @points.size == request.count { return shares(own.points, 1.0 / share) }
+  if @points.size == request.count { return with_weights_divided(own.points, 1.0 / share) }
 
   // A cluster may have clusters of its own.
   target = target_of(own, request)

@@ -5,12 +5,12 @@ import math
 import ./edges { Edges }
 import ./frame { Frame }
 import ./jacobi { Point }
-import ./moments { Moment, Target, blur, moments_of }
+import ./moments { Moment, Target, forgiven_rounding, moments_of }
 import ./pieces { Piece }
 import ./problem { Problem }
 import ./ray { Ray }
 import ./request { Request }
-import ./sample { Sample, median, shares }
+import ./sample { Sample, median, with_weights_divided }
 import ./scan { spans_beyond }
 import ./spans { Span, spans_between, tip_shrinkage }
 
@@ -176,7 +176,12 @@ fn Survey.of(pieces: [Piece], request: Request) -> Survey? {
 
   // Half of the tolerance is for the sample's own error, and half is for the rule's.
   (degree, tolerance) = (request.ends.degree(request.count), request.tolerance / 2.0)
-  target = Target.new(shares(points, total), frame_around(pieces, request), degree, tolerance)
+  target = Target.new(
+    with_weights_divided(points, total),
+    frame_around(pieces, request),
+    degree,
+    tolerance,
+  )
   Survey { total, target }
 }
 
@@ -202,8 +207,8 @@ fn frame_around(pieces: [Piece], request: Request) -> Frame {
 }
 
 fn Survey.opinions(self, piece: Piece, degree: Size) -> (List<Moment>, List<Moment>) {
-  fine = moments_of(shares(piece.fine, @total), @target.frame, degree)
-  rough = moments_of(shares(piece.rough, @total), @target.frame, degree)
+  fine = moments_of(with_weights_divided(piece.fine, @total), @target.frame, degree)
+  rough = moments_of(with_weights_divided(piece.rough, @total), @target.frame, degree)
   (fine, rough)
 }
 
@@ -229,7 +234,7 @@ fn Survey.curable_error(self, piece: Piece, degree: Size) -> F64 {
     share = rounding_noise * F64(k + 1)
 
     // Far from 0, the points' places are rounded too. That may use half of what's forgiven for it.
-    forgiven = blur(fine, @target.frame, k)
+    forgiven = forgiven_rounding(fine, @target.frame, k)
     noise = Moment {
       power: share * moment.magnitude + forgiven.power / 2.0,
       chebyshev: share * fine[0].magnitude + forgiven.chebyshev / 2.0,

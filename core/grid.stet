@@ -140,7 +140,7 @@ fn ladder(band: Band, degree: Int, tolerance: F64) -> Ladder {
     rungs.push(rung)
   }
 
-  share_center(edit rungs, band, tolerance)
+  join_central_nodes(edit rungs, band, tolerance)
   rungs.map(rung => rung.map(point => Point { ..point, weight: point.weight * band.share }))
 }
 
@@ -180,17 +180,17 @@ fn magnitude(points: [Point], frame: Frame, degree: Int) -> F64 {
 // A symmetric input's odd rules all have a node at its mean. Rounding would make those differ, and
 // the model would be run again at each. They're joined if that moves them far less than the
 // tolerance.
-fn share_center(edit rungs: Ladder, band: Band, tolerance: F64) {
+fn join_central_nodes(edit rungs: Ladder, band: Band, tolerance: F64) {
   proved require stays_within(rungs, band.low, band.high)
   claim stays_within(rungs, band.low, band.high)
 
   center = rungs[0][0].at
   spread =
     band.points.sum(point => point.weight / band.share * (point.at / 2.0 - center / 2.0).abs())
-  blur = spread * tolerance / 1000.0
+  joining_distance = spread * tolerance / 1000.0
   for edit rung in rungs {
     for edit point in rung {
-      if (point.at - center).abs() <= blur { point.at = center }
+      if (point.at - center).abs() <= joining_distance { point.at = center }
     }
   }
 }

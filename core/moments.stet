@@ -103,7 +103,7 @@ pub fn Target.up_to(self, degree: Size) -> Target {
 const coarsest_grain = 1e-6
 
 // Returns how far the moment of this degree is allowed to move when its points are rounded to F64s.
-pub fn blur(moments: [Moment], frame: Frame, degree: Size) -> Moment {
+pub fn forgiven_rounding(moments: [Moment], frame: Frame, degree: Size) -> Moment {
   require degree < moments.size
 
   if degree == 0 { return Moment {} }
@@ -146,7 +146,7 @@ pub fn Target.misfit(self, degree: Size, a: Moment, b: Moment) -> F64 {
   magnitude = @moments[degree].magnitude
   if magnitude < F64.smallest_normal() { return F64.infinity() }
 
-  forgiven = blur(@moments, @frame, degree)
+  forgiven = forgiven_rounding(@moments, @frame, degree)
   power = (a.power - b.power).abs() / (@tolerance * magnitude + forgiven.power)
   chebyshev = (a.chebyshev - b.chebyshev).abs() / (@tolerance + forgiven.chebyshev)
   if power.is_nan() or chebyshev.is_nan() { F64.infinity() } else { max(power, chebyshev) }

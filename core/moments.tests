@@ -64,7 +64,8 @@ test "a moment may be off by the tolerance and by its nodes' rounding, and no mo
 test "in mid-range, rounding is only forgiven at the slope that Chebyshev's polynomial has there" {
   target =
     Target.new([Point { at: 1e9, weight: 1.0 }], Frame.new(1e9 - 1.0, 1e9, 1e9 + 1.0), 5, 1e-9)
-  expect blur(target.moments, target.frame, 5).chebyshev.is_near(2.0 * 5.0 * 2.22e-7, 1e-9)
+  expect forgiven_rounding(target.moments, target.frame, 5).chebyshev
+    .is_near(2.0 * 5.0 * 2.22e-7, 1e-9)
 }
 
 test "a moment that has underflowed matches nothing, not even itself" {

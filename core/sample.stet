@@ -89,7 +89,7 @@ pub fn Sample.of_points(take points: List<Point>) -> Sample {
   if heaviest == 0.0 { fail Problem.no_weight }
 
   // Weights are divided by the heaviest before they're added, so that no sum can overflow.
-  divide_weights(edit points, heaviest)
+  divide_weights_in_place(edit points, heaviest)
   prove are_among(points, old points)
   prove every point in points { 0.0 <= point.weight <= 1.0 }
   spec weights = (old points).map(point => point.weight)
@@ -99,12 +99,12 @@ pub fn Sample.of_points(take points: List<Point>) -> Sample {
     }
   }
 
-  sample = shares_of(points)
+  sample = Sample.of_scaled_points(points)
   Sample { ..sample, total_weight: sample.total_weight * heaviest }
 }
 
 // Returns the sample of points whose heaviest weight is 1.
-fn shares_of(take points: List<Point>) -> Sample {
+fn Sample.of_scaled_points(take points: List<Point>) -> Sample {
   proved require every point in points { not point.at.is_nan() and 0.0 <= point.weight <= 1.0 }
   proved require any point in points { point.weight == 1.0 }
   claim are_among(result.points, old points)
@@ -128,7 +128,7 @@ fn shares_of(take points: List<Point>) -> Sample {
     any point in sums { point.at == given.at and point.weight >= given.weight }
   }
 
-  divide_weights(edit merged, total)
+  divide_weights_in_place(edit merged, total)
   prove every k, sum in sums {
     if sum.weight >= safe_share { merged[k].at == sum.at and merged[k].weight > 0.0 }
   } by {
@@ -156,7 +156,12 @@ proof fn share_is_positive(weight: F64, total: F64) {
   prove safe_share / total >= safe_share / 1e30
 }
 
-fn divide_weights(edit points: [Point], divisor: F64) {
+pub fn with_weights_divided(points: [Point], divisor: F64) -> List<Point> {
+  points.map(point => Point { ..point, weight: point.weight / divisor })
+}
+
+// A sample may be too large to copy.
+fn divide_weights_in_place(edit points: [Point], divisor: F64) {
   claim every k in 0..points.size {
     identical(points[k].at, (old points)[k].at)
       and identical(points[k].weight, (old points)[k].weight / divisor)
@@ -241,8 +246,9 @@ pub fn frame_of(sample: Sample) -> Frame {
 const interlacing_slack = 1e-6
 
 // Returns whether the running total of these nodes' weights crosses the sample's at every node, as
-// Chebyshev, Markov and Stieltjes showed that a Gaussian rule's does. Next to a far outlier, the
-// other nodes can be lost to rounding without changing any moment, and only this shows it.
+// Chebyshev, Markov and Stieltjes showed that a Gaussian rule's does. Next to a far outlier, that
+// catches some misplaced nodes that no moment shows. It still passes one that has drifted into the
+// gap beside its values, which clusters.stet repairs.
 pub fn Sample.is_interlaced_by(self, nodes: [Point]) -> Bool {
   var next = 0, sample_total = 0.0, rule_total = 0.0
   for node in nodes {
@@ -263,10 +269,6 @@ pub fn Sample.is_interlaced_by(self, nodes: [Point]) -> Bool {
   }
 
   true
-}
-
-pub fn shares(points: [Point], total: F64) -> List<Point> {
-  points.map(point => Point { ..point, weight: point.weight / total })
 }
 
 // Returns the first place by which half of the weight has been passed. The points are in order.

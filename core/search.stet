@@ -10,7 +10,7 @@ import ./moments { Target }
 import ./polynomials { Polynomials }
 import ./problem { Problem }
 import ./request { Request, is_well_formed, target_of }
-import ./sample { Sample, shares }
+import ./sample { Sample, with_weights_divided }
 
 // Returns the largest rule that reproduces the sample's own moments.
 pub fn band_for_sample(sample: Sample, request: Request) -> Band {
@@ -62,7 +62,7 @@ pub fn largest_rule(sample: Sample, target: Target, request: Request) -> Band {
     if not is_well_formed(points, size, request) { continue }
 
     // The very weights that are returned are judged, since a rare band's may have underflowed.
-    within_band = shares(points, share)
+    within_band = with_weights_divided(points, share)
     if not target.is_met(within_band, degree) or not sample.is_interlaced_by(within_band) {
       continue
     }

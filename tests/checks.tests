@@ -43,10 +43,10 @@ pub fn expect_exact(rule: Rule, count: Int, moment: fn(F64) -> F64) {
 // Chebyshev, Markov and Stieltjes showed that a Gaussian rule's running total of weights crosses
 // the data's at every node. Unlike a high power, this notices a node that's misplaced in the bulk.
 pub fn expect_interlacing(rule: Rule, values: [F64], weights: [F64]) {
-  blur = 1e-12 * (rule.high - rule.low)
+  margin = 1e-12 * (rule.high - rule.low)
   for k, node in rule.nodes {
-    below = weighted_mean(values, weights, x => if x < node - blur { 1.0 } else { 0.0 })
-    up_to = weighted_mean(values, weights, x => if x <= node + blur { 1.0 } else { 0.0 })
+    below = weighted_mean(values, weights, x => if x < node - margin { 1.0 } else { 0.0 })
+    up_to = weighted_mean(values, weights, x => if x <= node + margin { 1.0 } else { 0.0 })
     expect rule.weights[..k].sum() <= up_to + 1e-9 and below <= rule.weights[..k + 1].sum() + 1e-9
   }
 }

@@ -230,8 +230,8 @@ test "moving a density far from 0 only moves its rule, and takes no more splits"
   plain = from_density(x => profile.at(x), 0.0, 1.0, 5, options)
   moved = from_density(x => profile.at(x - offset), offset, offset + 1.0, 5, options)
   expect plain.outcome == :as_requested and moved.outcome == :as_requested
-  blur = 1e-9 + 4.0 * F64.epsilon() * offset.abs()
-  expect_near(moved.nodes.map(x => x - offset) + moved.weights, plain.nodes + plain.weights, blur)
+  margin = 1e-9 + 4.0 * F64.epsilon() * offset.abs()
+  expect_near(moved.nodes.map(x => x - offset) + moved.weights, plain.nodes + plain.weights, margin)
 }
 
 test "a jump that the splits don't pin down isn't passed as verified" {
