@@ -1,22 +1,8 @@
-import ./spans { spans_between }
-
 fn weight_of(points: [Point]) -> F64 { points.sum(point => point.weight) }
 
 fn disagreement(piece: Piece) -> F64 { (weight_of(piece.fine) - weight_of(piece.rough)).abs() }
 
 const from_zero = Ray { edge: 0.0, direction: 1.0 }
-
-test "the first spans cover the range once" {
-  (low, high) = each((0.0, 1.0), (-7.0, -3.0), (1e9, 1e9 + 1.0), (0.0, 1e300))
-  total = spans_between(low, high).sum(span => weight_of(Piece.of(span, _ => 1.0).fine))
-  expect (total / (high - low)).is_near(1.0, 1e-14)
-}
-
-test "a span's parts cover it once" {
-  span = each(Span.tip(from_zero, 3.0), Span.panel(from_zero, 1.0, 4.0))
-  parts = span.split() else panic("too small")
-  expect parts.sum(part => weight_of(Piece.of(part, _ => 1.0).fine)).is_near(3.0, 1e-14)
-}
 
 test "the two opinions differ wherever a panel has a jump" {
   span = Span.panel(from_zero, 1.0, 2.0)

@@ -2,7 +2,6 @@
 
 import math
 import quadrature { Outcome, Rule }
-import random
 
 pub fn expect_well_formed(rule: Rule, low: F64, high: F64) {
   expect rule.nodes.size > 0 and rule.nodes.size == rule.weights.size
@@ -77,25 +76,4 @@ pub fn expect_bands_add_up(rule: Rule) {
   worst_first = [Outcome.limited_by_density, :limited_by_rounding, :as_requested, :whole_sample]
   expect worst_first.first_where(outcome => rule.bands.any(band => band.outcome == outcome))
     == rule.outcome
-}
-
-pub fn ones(size: Size) -> List<F64> { List.filled(size, 1.0) }
-
-pub const one_to_twenty = List.filled_by(20, k => F64(k + 1))
-
-// Seven F64s in a row. Their rule of two nodes is on two of them, but no larger one is.
-pub const coarse = List.filled_by(7, k => 1e16 + F64(2 * k - 6))
-
-pub type Shape = normal | skewed | heavy_tailed | dice | two_clusters | with_outlier
-
-pub fn draw(shape: Shape, size: Size, seed: Int) -> List<F64> {
-  var rng = random.new(seed)
-  List.filled_by(size, k => match shape {
-    :normal => rng.normal()
-    :skewed => (2.0 * rng.normal()).exp()
-    :heavy_tailed => rng.normal() / rng.normal()
-    :dice => F64(rng.between(1, 20))
-    :two_clusters => F64(k % 2) + 1e-3 * rng.normal()
-    :with_outlier => if k == 0 { 1e6 } else { rng.float() }
-  })
 }

@@ -1,13 +1,10 @@
 import math { tau }
 import quadrature { Ends, Options, Rule, convert, from_density, from_sample, sparse_grid }
 import random
-import ./checks { Shape, draw, expect_bands_add_up, expect_near, expect_well_formed }
+import ./checks { expect_bands_add_up, expect_near, expect_well_formed }
+import ./fixtures { Shape, bell, draw, infinity, one_to_ten }
 
-const infinity = F64.infinity()
-
-fn normal(count: Int) -> Rule {
-  from_density(x => (-x * x / 2.0).exp(), -infinity, infinity, count)
-}
+fn normal(count: Int) -> Rule { from_density(bell, -infinity, infinity, count) }
 
 fn even(count: Int, options: Options = Options {}) -> Rule {
   from_density(_ => 1.0, 0.0, 1.0, count, options)
@@ -15,9 +12,7 @@ fn even(count: Int, options: Options = Options {}) -> Rule {
 
 fn celsius() -> Rule { from_sample([0.0, 10.0, 10.0, 30.0], 5) }
 
-fn one_to_ten() -> Rule {
-  from_sample(List.filled_by(10, k => F64(k + 1)), 4, Options { cuts: [4.5] })
-}
+fn cut_sample() -> Rule { from_sample(one_to_ten, 4, Options { cuts: [4.5] }) }
 
 fn pareto() -> Rule {
   from_density(x => 1.0 / (x * x), 1.0, infinity, 9, Options { cuts: [2.0, 10.0] })
@@ -49,7 +44,7 @@ test "a density keeps its fixed ends and its total weight, and can be converted 
 }
 
 test "the bands are converted too" {
-  rule = convert(one_to_ten(), 2.0, 1.0)
+  rule = convert(cut_sample(), 2.0, 1.0)
   (left, right) = (5.0.sqrt(), (35.0 / 3.0).sqrt())
   expect_near(rule.nodes, [6.0 - left, 6.0 + left, 16.0 - right, 16.0 + right], 1e-13)
   expect_near(rule.weights, [0.2, 0.2, 0.3, 0.3], 1e-14)
@@ -66,14 +61,14 @@ test "a limited rule stays limited" {
 }
 
 test "converted rules go into a grid" {
-  rules = [convert(normal(3), 5.0, 20.0), convert(one_to_ten(), 2.0, 1.0)]
+  rules = [convert(normal(3), 5.0, 20.0), convert(cut_sample(), 2.0, 1.0)]
   mean = sparse_grid(rules, 3).mean(point => point[0].powi(2) * max(point[1] - 10.0, 0.0))
   expect mean.is_near(1530.0, 1e-9)
   expect sparse_grid(rules, 4) fails :rule_too_small(1)
 }
 
 test "a scale of 1 and a shift of 0 change nothing, and nor does mirroring twice" {
-  for built in [normal(3), celsius(), even(3, Options { ends: :both }), one_to_ten(), pareto()] {
+  for built in [normal(3), celsius(), even(3, Options { ends: :both }), cut_sample(), pareto()] {
     for rule in [built, convert(built, 1.8, 32.0)] {
       expect convert(rule, 1.0, 0.0) == rule
       expect convert(convert(rule, -1.0, 0.0), -1.0, 0.0) == rule

@@ -2,10 +2,7 @@ import math { pi }
 import quadrature { Ends, Options, Outcome, from_density, sparse_grid }
 import random
 import ./checks { expect_bands_add_up, expect_near, expect_well_formed }
-
-const infinity = F64.infinity()
-
-fn bell(x: F64) -> F64 { (-x * x / 2.0).exp() }
+import ./fixtures { bell, infinity }
 
 fn step(is_on: Bool) -> F64 { F64(Int(is_on)) }
 

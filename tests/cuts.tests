@@ -1,9 +1,9 @@
 import quadrature { Ends, Options, from_density, from_sample, from_weighted_sample }
 import random
 import ./checks {
-  Shape, coarse, draw, expect_bands_add_up, expect_near, expect_well_formed, power_beside,
-  share_a_band, weighted_mean,
+  expect_bands_add_up, expect_near, expect_well_formed, power_beside, share_a_band, weighted_mean,
 }
+import ./fixtures { Shape, coarse, draw, one_to_ten }
 
 test "an uncut rule has one band" {
   options = Options { ends: each(Ends.all) }
@@ -19,8 +19,6 @@ test "an uncut rule has one band" {
     expect (band.count, band.degree, band.outcome) == (3, rule.degree, rule.outcome)
   }
 }
-
-const one_to_ten = List.filled_by(10, k => F64(k + 1))
 
 test "each side of a cut gets its own Gaussian rule" {
   rule = from_sample(one_to_ten, 4, Options { cuts: [4.5] })

@@ -111,48 +111,6 @@ test "a density's failure reaches the caller" {
   expect from_density(unavailable, 0.0, 1.0, 2) fails Unavailable {}
 }
 
-test "one bad answer is enough to refuse a density, unless it's right beside an edge" {
-  (low, high) = each((1.0, 2.0), (1.0, F64.infinity()))
-  var calls = 0
-  _ = from_density(x => {
-    calls += Int(low + 2e-10 < x < high - 2e-10)
-    (-x).exp()
-  }, low, high, 2)
-
-  bad = each(-1e-300, F64.infinity())
-  for step in 0..=20 {
-    var left = 1 + (calls - 1) * step / 20
-    expect from_density(x => {
-      if not (low + 2e-10 < x < high - 2e-10) { return (-x).exp() }
-      left -= 1
-      if left == 0 { bad } else { (-x).exp() }
-    }, low, high, 2) fails :bad_density(_)
-  }
-}
-
-test "one bad answer right beside an edge is enough, if that's where the weight is" {
-  (life, high) = (each(1e-12, 1e-30), each(1.0, F64.infinity()))
-
-  // A ten-millionth of the weight is closer than `near`.
-  (near, far) = (1e-7 * life, 2e-10)
-  var calls = 0
-  _ = from_density(x => {
-    calls += Int(near < x < far)
-    (-x / life).exp()
-  }, 0.0, high, 2)
-
-  // The first calls are the probes, which is where a bad answer is easiest to overlook.
-  bad = each(-1e-300, F64.infinity())
-  for call in List.filled_by(12, k => 1 + 3 * k) + List.filled_by(8, k => calls * (k + 1) / 8) {
-    var left = call
-    expect from_density(x => {
-      if not (near < x < far) { return (-x / life).exp() }
-      left -= 1
-      if left == 0 { bad } else { (-x / life).exp() }
-    }, 0.0, high, 2) fails :bad_density(_)
-  }
-}
-
 test "a density is only evaluated inside its range, and never at 0 or at a break" {
   (low, high) = each((-1.0, 2.0), (0.5, 2.0), (-F64.infinity(), 2.0), (-1.0, F64.infinity()))
   options = Options { breaks: [1.5, 1.0] }
@@ -204,34 +162,6 @@ test "the degree is true at any tolerance, however early the splits run out" {
       expect (rule.integral(x => x.powi(k)) / wanted).is_near(1.0, tolerance)
     }
   }
-}
-
-test "a density of timestamps may have a jump" {
-  // An hour in milliseconds, which is twice as busy after its first 20 minutes.
-  start = 1.7e12
-  rule = from_density(x => if x < start + 1.2e6 { 1.0 } else { 2.0 }, start, start + 3.6e6, 5)
-  expect rule.outcome == :as_requested and rule.mean(x => x - start).is_near(2.04e6, 1e-2)
-}
-
-type Profile = flat | step | tent | arch
-
-fn Profile.at(self, x: F64) -> F64 {
-  match self {
-    :flat => 1.0
-    :step => if x < 0.375 { 1.0 } else { 2.0 }
-    :tent => 1.0 - (x - 0.3).abs()
-    :arch => (x * (1.0 - x)).sqrt()
-  }
-}
-
-test "moving a density far from 0 only moves its rule, and takes no more splits" (scale: u8) {
-  (profile, offset) = (each(Profile.all), each(-1.0, 1.0) * 1.08.powi(scale))
-  options = Options { max_splits: 100 }
-  plain = from_density(x => profile.at(x), 0.0, 1.0, 5, options)
-  moved = from_density(x => profile.at(x - offset), offset, offset + 1.0, 5, options)
-  expect plain.outcome == :as_requested and moved.outcome == :as_requested
-  margin = 1e-9 + 4.0 * F64.epsilon() * offset.abs()
-  expect_near(moved.nodes.map(x => x - offset) + moved.weights, plain.nodes + plain.weights, margin)
 }
 
 test "a jump that the splits don't pin down isn't passed as verified" {

@@ -1,7 +1,6 @@
 import quadrature { Ends, Options, from_sample }
-import ./checks {
-  Shape, coarse, draw, expect_interlacing, expect_moments, expect_near, expect_well_formed, ones,
-}
+import ./checks { expect_interlacing, expect_moments, expect_near, expect_well_formed }
+import ./fixtures { Shape, coarse, draw, ones }
 
 test "both ends of five even values leave a node in the middle" {
   rule = from_sample([-2.0, -1.0, 0.0, 1.0, 2.0], 3, Options { ends: :both })

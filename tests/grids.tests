@@ -2,7 +2,8 @@ import quadrature {
   Ends, Grid, Options, from_density, from_sample, from_weighted_sample, sparse_grid,
 }
 import random
-import ./checks { Shape, draw, ones, power_beside, share_a_band, weighted_mean }
+import ./checks { power_beside, share_a_band, weighted_mean }
+import ./fixtures { Shape, draw, ones }
 
 // Lists each way to give `inputs` exponents that add up to at most `degree`.
 fn exponents(inputs: Int, degree: Int) -> List<List<Int>> {

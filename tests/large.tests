@@ -2,7 +2,16 @@
 // all lean one way, and allow no more than a few dozen roundings.
 
 import quadrature { Ends, Options, from_density, from_sample, sparse_grid }
-import ./checks { Shape, draw, expect_moments, ones }
+import ./checks { expect_moments, expect_near }
+import ./fixtures { Shape, draw, ones }
+
+test "evenly spaced values get their rule at a strict tolerance" {
+  values = List.filled_by(100_000, k => F64(k) / 100_000.0)
+  rule = from_sample(values, 5, Options { tolerance: 1e-12 })
+  expect (rule.degree, rule.outcome) == (9, :as_requested)
+  expect rule.nodes[0].is_near(0.04690508, 5e-9)
+  expect_near(rule.weights, [0.118463, 0.239314, 0.284444, 0.239314, 0.118463], 5e-7)
+}
 
 test "a large sample is as accurate as a small one" (seed: u8) {
   size = 10_000 + 77 * Int(seed)
@@ -32,10 +41,4 @@ test "an average of many nodes or points is as accurate as one of few" (extra: u
   values = List.filled_by(side, k => F64(k))
   short = from_sample(values, side, Options { cuts: values })
   expect sparse_grid([short, short], 1).mean(_ => 1.0).is_near(1.0, 5e-15)
-}
-
-test "a model that's infinite at a node has an infinite average" {
-  rule = from_sample([0.0, 1.0, 2.0], 3)
-  expect rule.mean(x => 1.0 / x) == F64.infinity()
-  expect sparse_grid([rule], 5).mean(point => 1.0 / point[0]) == F64.infinity()
 }

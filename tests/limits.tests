@@ -2,7 +2,8 @@
 
 import quadrature { Ends, Options, Rule, from_density, from_weighted_sample }
 import random
-import ./checks { Shape, draw, expect_moments, ones }
+import ./checks { expect_moments }
+import ./fixtures { Shape, draw, ones }
 
 const most_nodes = 24
 

@@ -2,7 +2,35 @@
 
 import quadrature { Ends, Options, Rule, from_density, from_sample, from_weighted_sample }
 import random
-import ./checks { Shape, draw, expect_near, one_to_twenty, ones, weighted_mean }
+import ./checks { expect_moments, expect_near, weighted_mean }
+import ./fixtures { Shape, draw, one_to_twenty, ones }
+
+test "one huge value doesn't move the other nodes" {
+  huge = each(1e12, 1e18, 1e20, 9.97e36)
+  two = from_sample(one_to_twenty + [huge], 2)
+  expect two.outcome == :as_requested
+  expect_near([two.nodes[0], two.nodes[1] / huge], [10.5, 1.0], 1e-3)
+  expect_near(two.weights, [20.0 / 21.0, 1.0 / 21.0], 1e-9)
+
+  five = from_sample(one_to_twenty + [huge], 5)
+  expect five.outcome == :as_requested and (five.nodes[4] / huge).is_near(1.0, 1e-9)
+  expect_near(five.nodes[..4], [1.933, 7.126, 13.874, 19.067], 1e-3)
+}
+
+test "a far outlier doesn't drown the other nodes in rounding" {
+  bulk = draw(:normal, 1000, 1)
+  values = bulk + [each(1e16, 1e17, -1e20, 9.97e36, 1e200)]
+  rule = from_sample(values, 5)
+  expect rule.outcome == :as_requested
+  expect_moments(rule, values, ones(1001), 0.0, 1e-9)
+  expect_near(rule.nodes.filter(x => x.abs() < 10.0), from_sample(bulk, 4).nodes, 1e-9)
+}
+
+test "a long tail is no reason to limit a rule" {
+  rule = from_sample(List.filled_by(1001, k => (F64(k) / 50.0).exp()), 10)
+  expect (rule.nodes.size, rule.outcome) == (10, :as_requested)
+  expect rule.nodes[0].is_near(330696.42, 0.005) and rule.nodes[9].is_near(481956220.0, 5.0)
+}
 
 test "a huge value takes a node of its own band, and moves no other" {
   rule = from_sample(one_to_twenty + [1e20], 4, Options { cuts: [10.5] })

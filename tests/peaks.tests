@@ -3,8 +3,7 @@
 import math { pi }
 import quadrature { Options, from_density }
 import ./checks { expect_exact, expect_near }
-
-const infinity = F64.infinity()
+import ./fixtures { Detail, infinity }
 
 test "a mixture of picosecond and millisecond lifetimes keeps both" {
   rule = from_density(x => [1e-12, 1e-3].sum(life => (-x / life).exp() / life), 0.0, infinity, 3)
@@ -17,18 +16,6 @@ test "a small step near 0 is counted, even with one node" {
     from_density(x => if x < 1e-10 { 2.0 } else if x < 1e-8 { 1.0 } else { 0.0 }, 0.0, infinity, 1)
   expect rule.outcome == :as_requested and rule.total_weight.is_near(1.01e-8, 5e-16)
   expect_near(rule.nodes, [4.950990e-9], 5e-16)
-}
-
-// What an even density may hide beside 0.
-type Detail = spike | bump | box | cut_off_pole
-
-fn Detail.at(self, x: F64, width: F64) -> F64 {
-  match self {
-    :spike => (-x / width).exp() / width
-    :bump => (-(5.0 * (x / width).ln()).powi(2)).exp() * 5.0 / (x * pi.sqrt())
-    :box => if x < width { 1.0 / width } else { 0.0 }
-    :cut_off_pole => if x < width { 0.0 } else { 0.01 * x.pow(-0.99) / (1.0 - width.pow(0.01)) }
-  }
 }
 
 test "a density's weight is all found, however close to 0 it is" (scale: u8) {
@@ -56,73 +43,6 @@ test "a peak at a break is counted or refused, down to the width of a few F64s" 
   }
 
   expect rule.total_weight.is_near(2.0, 2e-9) and rule.nodes[0].is_near(peak / 2.0, 1e-9)
-}
-
-test "a sound formula may break down very close to an edge" {
-  // In turn, these become infinite, NaN and negative.
-  bose = from_density(x => x.sqrt() / (x.exp() - 1.0), 0.0, infinity, 3)
-  expect bose.total_weight.is_near(1.5.gamma() * 2.612375348685488, 1e-9)
-  inverse_gamma = from_density(x => x.pow(-11.0) * (-1.0 / x).exp(), 0.0, infinity, 3)
-  expect_exact(inverse_gamma, 3, k => (10.0 - k).gamma() / 10.0.gamma())
-  parabola = from_density(x => 0.01 - (x - 0.1).powi(2), 0.0, 0.2, 3)
-  expect_exact(parabola, 3, k => 6.0 * 0.2.pow(k) / (k + 2.0) / (k + 3.0))
-}
-
-test "a sound formula may break down beside an edge in any units" {
-  unit = each(1e-3, 1e-12, 1e-30)
-  bose = from_density(x => (x / unit).sqrt() / ((x / unit).exp() - 1.0), 0.0, 50.0 * unit, 3)
-  expect (bose.total_weight / unit).is_near(1.5.gamma() * 2.612375348685488, 1e-9)
-  planck = from_density(x => (x / unit).powi(3) / ((x / unit).exp() - 1.0), 0.0, infinity, 3)
-  expect (planck.total_weight / unit).is_near(pi.powi(4) / 15.0, 1e-9)
-}
-
-test "a pole's formula may underflow where it still has weight" {
-  // This is NaN below 1e-162, which is where 2% of the weight is.
-  rule = from_density(x => x.pow(-0.99) * (x * x / (x * x)), 0.0, 1.0, 3)
-  expect_exact(rule, 3, k => 0.01 / (k + 0.01))
-}
-
-test "a pole's formula may turn to noise where it still has weight" {
-  power = each(-1.5, -1.7)
-  noisy = from_density(x => (x.exp() - 1.0 - 0.5 * x) * x.pow(power), 0.0, 1.0, 3)
-  exact = from_density(x => (x.expm1() - 0.5 * x) * x.pow(power), 0.0, 1.0, 3)
-  expect (noisy.total_weight / exact.total_weight).is_near(1.0, 1e-9)
-}
-
-test "picosecond lifetimes are refused if they're negative or not finite" {
-  (bad, high) = (each(-1.0, infinity, F64.nan()), each(1.0, infinity))
-  (start, end) = each((1e-12, 4e-12), (1e-11, 2e-10), (0.0, 1e-19))
-
-  // Half of the lifetimes may be milliseconds.
-  slow = each(0.0, 1e-9)
-  _ = from_density(x => {
-    if start <= x <= end { bad } else { (-x / 1e-12).exp() + slow * (-x / 1e-3).exp() }
-  }, 0.0, high, 3) catch :bad_density(x) {
-    expect start <= x <= end
-    return
-  }
-
-  panic("it wasn't refused")
-}
-
-test "a pole is refused if it's negative where it has weight" {
-  expect from_density(
-    x => if 1e-20 < x < 4e-20 { -1.0 } else { x.pow(-0.9) },
-    0.0,
-    1.0,
-    3,
-  ) fails :bad_density(_)
-}
-
-test "negative weight beside an edge is refused, unless it's only rounding" {
-  detail = each(Detail.spike, Detail.bump, Detail.box)
-  expect from_density(x => 1.0 - detail.at(x, 1e-12), 0.0, 1.0, 3) fails :bad_density(_)
-
-  // The parabola is -2e-18 for any x below 7e-18, and is too noisy for 1e-9 at the last power.
-  (power, tolerance) = each((0.5, 1e-9), (1.0, 1e-9), (1.2, 1e-9), (1.5, 1e-6))
-  rule =
-    from_density(x => (0.01 - (x - 0.1).powi(2)) / x.pow(power), 0.0, 0.2, 3, Options { tolerance })
-  expect (rule.mean(x => x) / (0.2 * (2.0 - power) / (4.0 - power))).is_near(1.0, tolerance)
 }
 
 // Has a weight of 1.

@@ -1,7 +1,7 @@
 // How a refusal reads.
 
 import quadrature { Options, Problem, Rule, from_sample, from_weighted_sample }
-import ./checks { one_to_twenty }
+import ./fixtures { one_to_twenty }
 
 fn message_of(build: fn() -> Rule fails Problem) -> Text {
   _ = build() catch problem { return "{problem}" }

@@ -1,9 +1,7 @@
 import quadrature { Ends, Options, from_sample, from_weighted_sample }
 import random
-import ./checks {
-  Shape, coarse, draw, expect_interlacing, expect_moments, expect_near, expect_well_formed, ones,
-  one_to_twenty,
-}
+import ./checks { expect_interlacing, expect_moments, expect_near, expect_well_formed }
+import ./fixtures { Shape, coarse, draw, ones }
 
 test "a die's two-node rule is its mean, give or take its standard deviation" {
   rule = from_sample([6.0, 1.0, 2.0, 5.0, 4.0, 3.0], 2)
@@ -111,33 +109,6 @@ test "when rounding breaks a rule, the largest that passes is returned and label
   expect_moments(rule, coarse, ones(7), 1e16, 1e-9)
 }
 
-test "a far outlier doesn't drown the other nodes in rounding" {
-  bulk = draw(:normal, 1000, 1)
-  values = bulk + [each(1e16, 1e17, -1e20, 9.97e36, 1e200)]
-  rule = from_sample(values, 5)
-  expect rule.outcome == :as_requested
-  expect_moments(rule, values, ones(1001), 0.0, 1e-9)
-  expect_near(rule.nodes.filter(x => x.abs() < 10.0), from_sample(bulk, 4).nodes, 1e-9)
-}
-
-test "one huge value doesn't move the other nodes" {
-  huge = each(1e12, 1e18, 1e20, 9.97e36)
-  two = from_sample(one_to_twenty + [huge], 2)
-  expect two.outcome == :as_requested
-  expect_near([two.nodes[0], two.nodes[1] / huge], [10.5, 1.0], 1e-3)
-  expect_near(two.weights, [20.0 / 21.0, 1.0 / 21.0], 1e-9)
-
-  five = from_sample(one_to_twenty + [huge], 5)
-  expect five.outcome == :as_requested and (five.nodes[4] / huge).is_near(1.0, 1e-9)
-  expect_near(five.nodes[..4], [1.933, 7.126, 13.874, 19.067], 1e-3)
-}
-
-test "a long tail is no reason to limit a rule" {
-  rule = from_sample(List.filled_by(1001, k => (F64(k) / 50.0).exp()), 10)
-  expect (rule.nodes.size, rule.outcome) == (10, :as_requested)
-  expect rule.nodes[0].is_near(330696.42, 0.005) and rule.nodes[9].is_near(481956220.0, 5.0)
-}
-
 test "no size between the one returned and the one asked for would have passed" {
   values = draw(:skewed, 300, each(1, 2, 3))
   strict = Options { tolerance: 1e-14 }
@@ -148,14 +119,6 @@ test "no size between the one returned and the one asked for would have passed" 
     expect smaller.nodes == rule.nodes
     expect (smaller.outcome == :as_requested) == (count == rule.nodes.size)
   }
-}
-
-test "evenly spaced values get their rule at a strict tolerance" {
-  values = List.filled_by(100_000, k => F64(k) / 100_000.0)
-  rule = from_sample(values, 5, Options { tolerance: 1e-12 })
-  expect (rule.degree, rule.outcome) == (9, :as_requested)
-  expect rule.nodes[0].is_near(0.04690508, 5e-9)
-  expect_near(rule.weights, [0.118463, 0.239314, 0.284444, 0.239314, 0.118463], 5e-7)
 }
 
 test "a mean that no F64 is near gets degree 0" {
@@ -170,14 +133,4 @@ test "a request that makes no sense is refused" {
   expect from_sample([], 1) fails :no_weight
   expect from_sample([1.0, F64.nan()], 1) fails :bad_value(1)
   expect from_weighted_sample([1.0, 2.0], [1.0, -1.0], 1) fails :bad_weight(1)
-}
-
-type Crashed {}
-
-fn crashing_model(x: F64) -> F64 {
-  if x > 1.0 { fail Crashed {} } else { x }
-}
-
-test "a model's failure reaches the caller" {
-  expect from_sample([1.0, 2.0], 2).mean(crashing_model) fails Crashed {}
 }

@@ -1,10 +1,7 @@
 import math { tau }
 import quadrature { Options, from_density }
 import ./checks { expect_exact, expect_near, expect_well_formed }
-
-const infinity = F64.infinity()
-
-fn bell(x: F64) -> F64 { (-x * x / 2.0).exp() }
+import ./fixtures { bell, infinity }
 
 test "a normal density gives the Gauss-Hermite rule, wherever it lies" {
   (mean, deviation) = each((0.0, 1.0), (-1000.0, 1.0), (3e-20, 1e-20), (0.0, 1e100))

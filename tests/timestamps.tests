@@ -73,3 +73,31 @@ test "an offset only moves the rule of a density that's crowded at its start" {
 
   expect_only_moved(moved, plain, 1.7e9, 1e-3)
 }
+
+test "a density of timestamps may have a jump" {
+  // An hour in milliseconds, which is twice as busy after its first 20 minutes.
+  start = 1.7e12
+  rule = from_density(x => if x < start + 1.2e6 { 1.0 } else { 2.0 }, start, start + 3.6e6, 5)
+  expect rule.outcome == :as_requested and rule.mean(x => x - start).is_near(2.04e6, 1e-2)
+}
+
+type Profile = flat | step | tent | arch
+
+fn Profile.at(self, x: F64) -> F64 {
+  match self {
+    :flat => 1.0
+    :step => if x < 0.375 { 1.0 } else { 2.0 }
+    :tent => 1.0 - (x - 0.3).abs()
+    :arch => (x * (1.0 - x)).sqrt()
+  }
+}
+
+test "moving a density far from 0 only moves its rule, and takes no more splits" (scale: u8) {
+  (profile, offset) = (each(Profile.all), each(-1.0, 1.0) * 1.08.powi(scale))
+  options = Options { max_splits: 100 }
+  plain = from_density(x => profile.at(x), 0.0, 1.0, 5, options)
+  moved = from_density(x => profile.at(x - offset), offset, offset + 1.0, 5, options)
+  expect plain.outcome == :as_requested and moved.outcome == :as_requested
+  margin = 1e-9 + 4.0 * F64.epsilon() * offset.abs()
+  expect_near(moved.nodes.map(x => x - offset) + moved.weights, plain.nodes + plain.weights, margin)
+}
