@@ -1,72 +1,61 @@
 # quadrature
-Builds a few nodes and weights that reproduce the moments of a large sample or a density, so that a handful of runs of a costly model give nearly the same average as a million.
+Running a costly model on a million inputs is wasteful when a handful of well-chosen ones gives nearly the same average. This package chooses them. You give it a sample or a density, and it returns a *rule*, which has a few inputs, called *nodes*, and a weight for each.
 
-Add it with `stet add DIR local/quadrature`, where DIR is this folder.
+## Getting started
+Add the package with `stet add DIR local/quadrature`, where DIR is this folder. Put this in src/main.stet, and run it with `stet run`.
 
 ```stet
-import local/quadrature { Options }
+import local/quadrature
+
+fn model(x: F64) -> F64 { x.exp() }
 
 fn main() {
   sample = List.filled_by(1_000_000, k => F64(k).sqrt() / 1000.0)
-  rule = quadrature.from_sample(sample, 5)
-  Console.print("{rule.nodes.size} nodes, degree {rule.degree}, {rule.outcome.name}")
-  Console.print(rule.mean(x => x.exp()).to_fixed(4))
+  Console.print("1000000 runs: {(sample.sum(model) / 1e6).to_fixed(4)}")
 
-  normal = quadrature.from_density(x => (-x * x / 2.0).exp(), -F64.infinity(), F64.infinity(), 3)
-  even = quadrature.from_density(_ => 1.0, 0.0, 1.0, 4, Options { ends: :both })
-  grid = quadrature.sparse_grid([rule, even] + List.filled(8, normal), 5)
-  Console.print("{grid.points.size} points: {grid.mean(x => x[1] * x[2].powi(4)).to_fixed(4)}")
+  rule = quadrature.from_sample(sample, 5)
+  Console.print("{rule.nodes.size} runs: {rule.mean(model).to_fixed(4)}")
+  Console.print("degree {rule.degree}, {rule.outcome.name}")
 }
 ```
 ```text
-5 nodes, degree 9, as_requested
-2.0000
-222 points: 1.5000
+1000000 runs: 2.0000
+5 runs: 2.0000
+degree 9, as_requested
 ```
-demo/main.stet is a longer example.
 
+The rule's *degree* says that it averages polynomials up to that degree as your data does, so it suits a smooth model. A rule of n nodes normally has degree 2n − 1. You may get less than you asked for, so **look at `rule.outcome`.**
+
+| Outcome | Meaning |
+|-|-|
+| `:as_requested` | You got all of the nodes, at their full degree. |
+| `:whole_sample` | The sample has no more distinct values than you asked for, so they're the nodes and every average is exact. |
+| `:limited_by_rounding` | Rounding broke each larger rule, and this is the largest that passed. |
+| `:limited_by_density` | The density's higher *moments*, its averages of powers, are infinite or couldn't be computed to the tolerance. |
+
+## Calls and options
 | Call | What it returns |
 |-|-|
 | `from_sample(values, count)` | The Gaussian rule of `count` nodes for a sample |
 | `from_weighted_sample(values, weights, count)` | The same, with a weight for each value |
-| `from_density(density, low, high, count)` | The same for a function, whose integral needn't be 1. `low` and `high` may be infinite |
-| `convert(rule, scale, shift)` | The rule for scale × x + shift, without the data |
-| `sparse_grid(rules, degree)` | A grid for independent inputs that's right up to that total degree. Give each rule `degree / 2 + 1` nodes, or one more if it has fixed ends |
-| `rule.mean(model)`, `grid.mean(model)` | The model's average. To run it some other way, use `rule.nodes` or `grid.points`, and their `weights` |
-| `rule.integral(model)` | The average times `rule.total_weight` |
+| `from_density(density, low, high, count)` | The same for a function, whose integral needn't be 1 and whose range may be infinite |
+| `convert(rule, scale, shift)` | The rule for scale × x + shift |
+| `sparse_grid(rules, degree)` | A grid of points for several independent inputs |
+| `rule.mean(model)`, `grid.mean(model)` | The model's average |
+| `rule.integral(model)` | The average times `rule.total_weight`, which is the sum of the sample's weights or the density's integral |
 
-Bad input fails with a `Problem`. The first three calls also take `Options`:
+To run your model some other way, use `rule.nodes` or `grid.points`, and their `weights`, which add up to 1. A call that's refused fails with a [`Problem`](#problems). The first three calls also take `Options`.
 
 | Option | Default | Meaning |
 |-|-|-|
-| `ends` | `:neither` | `:low`, `:high` or `:both` makes those ends of the range nodes. Each costs one degree |
-| `tolerance` | `1e-9` | How closely the moments have to match |
-| `cuts` | `[]` | Places where your *model* jumps or kinks. See below |
-| `breaks` | `[]` | Places where a *density* is infinite or has a very narrow peak. Its jumps and kinks are found without help |
-| `max_splits` | `100_000` | How often a density's range, or each of its bands, may be subdivided, at about 100 evaluations each |
+| `ends` | `:neither` | `:low`, `:high` or `:both` makes those ends of the range nodes. Each costs one degree. No other node can be fixed. |
+| `tolerance` | `1e-9` | The rule's moments have to match the data's this closely. |
+| `cuts` | `[]` | Your *model* jumps or kinks at these places. |
+| `breaks` | `[]` | Your *density* is infinite or has a very narrow peak at these places. Its jumps and kinks are found without help. |
+| `max_splits` | `100_000` | A density's range may be subdivided this often, at about 100 evaluations each. |
 
-## What you get
-An uncut rule of n nodes has degree 2n − 1, and its weights add up to 1. **Look at `rule.outcome`,** since you may get less than you asked for:
-
-| Outcome | Meaning |
-|-|-|
-| `:as_requested` | All the nodes, at their full degree |
-| `:whole_sample` | The sample has no more distinct values than `count`, so they're the nodes and every average is exact |
-| `:limited_by_rounding` | Rounding broke each larger rule. This is the largest that passed |
-| `:limited_by_density` | The density's higher moments are infinite, or couldn't be computed to the tolerance |
-
-A rule is *verified* to `rule.degree`: for each degree up to that, its averages of a power of the distance from the median, and of the Chebyshev polynomial on the data's range, match the data's to the tolerance. Its running total of weight also has to cross the data's at every node. For data far from 0, such as timestamps, the rounding of the nodes is forgiven too, up to a millionth of the range, wherever in it the weight lies.
-
-- A Gaussian rule suits a model that's smooth between your cuts.
-- A huge value, such as a fill value of 1e36, takes a node and leaves the others where the rest of your data is. Nodes are first placed to about 1e-15 of their span. Data that's within 1e-10 of that span then has its nodes built again from itself alone, and if rounding prevents that, the rule is limited. That's only done where those nodes have just that data's weight, and the other data has pulled them less than 1e-12 of the span. So with a single node, or with more distinct huge values than get nodes, a node may still be far from all of your data, as the Gaussian rule's is. It's then only right to 1e-15 of the range.
-- A density is only known where it's evaluated. A peak that's narrower than about a thousandth of a finite range, or a hundredth of its distance from 0 in an infinite one, can be missed unless you put a break at it. That holds in any units, down to 1e-30 from 0. Closer than that, a peak may have to be as wide as its distance from 0, and 4 times as high as what's around it. One that's 10^12 times farther out than any other weight can be missed too. Even a break doesn't show a peak that's only a few F64s wide.
-- A density is integrated as its formula computes it, so write large powers with logarithms, and `1 - exp(-x)` with `expm1`. A formula that overflows to 0 on the way to infinity is usually noticed, and gets a limited rule or `:not_integrable`. Short of a finite end or a break, that 0 is believed, so use infinity and not a huge number.
-- Some of a grid's weights may be negative.
-- Rounding doesn't build up with a sample's size: a million values are tested at a tolerance of 1e-12, and sixty million at the usual one.
-- A million values take under 0.2 s for 10 nodes, and the time grows with values × nodes. It also grows with the square of the nodes, or their cube if rounding breaks many sizes, so a thousand nodes can take a minute.
-
-## A model with thresholds
-More nodes barely help a model that jumps or kinks. Give those places as `cuts`, for a sample or a density. They divide the range into *bands*, and each band gets the Gaussian rule of its own data, verified against its own weight. So a rare band is as accurate as a common one, and the rule is right for a model that's a different polynomial of its degree in each.
+### A model with thresholds
+More nodes barely help a model that jumps or kinks, so give those places as `cuts`. They divide the range into *bands*, which share your count of nodes. Each band gets a rule for its own data, so a rare band is as accurate as a common one, and the model may be a different polynomial in each. A break can't do that, since it only helps to integrate the density.
 
 ```stet
 import local/quadrature { Options }
@@ -95,18 +84,25 @@ uncut 0.29199864, cut 0.30053082
 25 to Infinity: 0.00006, 2 nodes
 ```
 
-**Cuts or breaks?** A cut describes your model, and changes the nodes. A break describes your density, and only helps to integrate it, so a break at a model's threshold does nothing for the model. A density may be infinite at a cut without a break there.
+### Several inputs
+A grid is right for polynomials up to the total degree that you ask for. Give each input's rule `degree / 2 + 1` nodes, or one more if it has fixed ends. Some of a grid's weights may be negative. demo/main.stet is a longer example.
 
-- **Bands.** Cuts may come in any order and may repeat. Those outside the range are ignored, and a NaN fails with `:bad_cut(position)`. A sample's values that are exactly on a cut are a band of their own, so your model may use `<` or `<=`. A band with no weight is left out.
-- **Nodes.** `count` is still the total. Each band gets one node, or the call fails with `:too_few_for_bands(needed)`. Each further node goes to the band whose degree is lowest so far, or the leftmost on a tie. A band with a node for each distinct value is *whole*, and takes no more.
-- **Fixed ends** are still the whole range's, and each costs only its own band a degree. One whose band has no weight fails with `:empty_end`. A fixed end is the only node of a density that can be on a cut, and your model should then treat it as part of the band beside it.
-- **`rule.bands`** lists them in order. Each has its edges `low` and `high`, its `share` of the weight, its `count` of nodes, its `degree` and its `outcome`. `rule.degree` is the lowest of those that aren't whole, and if all are, the rule is a `:whole_sample`.
-- **A limited band** keeps its largest rule that passed, and doesn't pass on its unused nodes. The rule is then labeled as limited too, by the density if any band is. If not even a band's weight can be computed to the tolerance, as in a tail whose formula is mostly rounding, the call fails.
-- **A density is integrated twice in each band,** first to see which have weight. That's some 20,000 evaluations for an easy band, or 30,000 for one that starts at 0.
-- **A grid keeps the cuts, at a cost.** It's right for a model that's a polynomial of its degree within each combination of its inputs' bands, and has a sparse grid for each combination. So its size is multiplied by each input's number of bands: ten normal inputs at degree 5 take 221 points, about twice that with one of them cut once, and about a thousand times that with all ten. Each band needs the nodes that an uncut rule would.
+```stet
+import local/quadrature { Options }
 
-## Other units
-`convert` returns the rule for scale × x + shift, from any rule, cut or uncut. Each node is converted and keeps its weight, and the range and the bands' edges are converted too. The shares, degrees, outcomes and tolerance carry over. The result can go into a grid, or be converted again.
+fn main() {
+  even = quadrature.from_density(_ => 1.0, 0.0, 1.0, 4, Options { ends: :both })
+  normal = quadrature.from_density(x => (-x * x / 2.0).exp(), -F64.infinity(), F64.infinity(), 3)
+  grid = quadrature.sparse_grid([even] + List.filled(9, normal), 5)
+  Console.print("{grid.points.size} points: {grid.mean(x => x[0] * x[1].powi(4)).to_fixed(4)}")
+}
+```
+```text
+221 points: 1.5000
+```
+
+### Other units
+`convert` puts any rule in other units, without its data. It converts the nodes, the range and the bands' edges, and keeps the weights, degrees and outcomes. The result can go into a grid, or be converted again.
 
 ```stet
 import local/quadrature
@@ -114,88 +110,121 @@ import local/quadrature
 fn main() {
   celsius = quadrature.from_sample([0.0, 10.0, 10.0, 30.0], 5)
   fahrenheit = quadrature.convert(celsius, 1.8, 32.0)
-  Console.print("{fahrenheit.nodes} with {fahrenheit.weights}, of {fahrenheit.total_weight}")
-
-  even = quadrature.from_density(_ => 1.0, 0.0, 1.0, 3)
-  wide = quadrature.convert(even, 4.0, 2.0)
-  Console.print("{wide.low} to {wide.high}: {wide.integral(x => x).to_fixed(4)}")
+  Console.print("{fahrenheit.nodes} with {fahrenheit.weights}")
 }
 ```
 ```text
-[32, 50, 86] with [0.25, 0.5, 0.25], of 4
-2 to 6: 4.0000
+[32, 50, 86] with [0.25, 0.5, 0.25]
 ```
 
-- **The total weight doesn't change,** even for a density, since it's the same data under new labels. So the integral above is 4, where a density of 1 from 2 to 6 would give 16. If you want that, multiply by the size of the scale.
-- **A negative scale turns the rule around,** as in `convert(cost, -1.0, price)`. The nodes and bands are still in increasing order, so a fixed low end becomes a fixed high end.
-- **Convert your model's thresholds** as `scale * cut + shift`. The rule's are rounded in the same way, so values that were on a cut are still exactly on it.
+## What's proved and what's only tested
+The proofs are about a rule's shape, its labels and what's refused, for any sample or density. **That its averages are right isn't proved.** Its moments are checked on every call that builds it, by arithmetic that's only tested. No proof rules out a panic, or a call that never ends.
 
-A conversion never merges nodes or lowers a degree. It fails instead:
+### Proved
+- A rule never has more nodes than you asked for, or than the sample has distinct values. They're dealt to its bands as [the fine print](#cuts-and-bands) says.
+- A rule labeled `:as_requested` has all of its nodes. Each band's degree follows from its nodes and fixed ends, except that a limited band of the fewest nodes may have degree 0. A limited band's degree is lower than was asked of it.
+- A rule's range is the density's own, or runs from the least to the greatest value that has weight. No cut lies inside a band. Each of a sample's nodes shares its band with such a value, and each such value shares its band with a node.
+- A sample with no more distinct values than `count` gets those that have weight as its nodes, in strictly increasing order and with positive weights. Here and above, a value may be left out if its weight is under 1e-290 of the heaviest.
+- A converted rule's nodes and finite edges are exactly `scale * x + shift` of the original's, as F64s compute that. Its weights, degrees, outcomes, tolerance and total weight are unchanged.
+- A grid's points are distinct, finite and within their inputs' ranges. A grid is refused just when there are no rules, the degree is negative, or a rule that isn't a whole sample is short of it.
+- Senseless input never gets a rule. That covers too few nodes for the ends or the bands, too many for `max_splits`, a sample with no weight, a fixed end that's infinite, and a bad value, weight, range, tolerance, cut, break, scale or shift. Any other sample can only fail with `:nothing_verified`.
 
-| Problem | Meaning |
-|-|-|
-| `:bad_scale`, `:bad_shift` | That one isn't a finite number |
-| `:overflow` | A node, or an edge or end that was finite, is too large for an F64 |
-| `:nodes_collide` | Rounding or a scale of 0 would put a node on another, on a cut, or on a density's end |
-| `:too_coarse` | Rounding would move a band's nodes by more than about a millionth of its width, and by more than the tolerance is sure to allow. Earlier conversions count toward that. So a day's seconds can become timestamps, but a band that's a millisecond wide can't, unless it's whole |
+### Checked on every call
+Unless a band is a sample's own values, it's proved that the nodes and weights that are built for it have passed these checks, and that no larger rule that the call tried did.
+- The nodes are finite and strictly increase within their band, the weights are finite and positive, and a fixed end is exactly a node. No other node of a density is on a cut.
+- The band is [verified](#verification) up to the degree that it reports.
 
-## What's proved
-The proofs are about a rule's shape, its labels and what's refused. That its averages are right isn't proved: the next two sections say how that's checked and tested.
+A converted rule's nodes are checked to be finite, to strictly increase, and not to be rounded onto a cut beside them inside the range. Its moments aren't verified again, and a grid's never are.
 
-The proofs about `from_density` cover any density: proved.stet passes it one that may return any number, change its answer or fail. No proof rules out a panic, or a call that never ends.
+### Only tested
+All of the arithmetic is only tested, against textbook rules, closed forms and exact sums. So only tests show that:
+- Verification compares the right moments and running totals, and allows the right error.
+- Ordinary data gets the rule that was asked for, even beside a huge value.
+- Each value and each band gets its share of the weight, and a band's edges are the nearest cuts.
+- A density is integrated accurately, is only evaluated within its range, is refused if it's seen to be negative or infinite, and has a node in each band that has weight.
+- A conversion is refused if rounding would make a degree untrue, or put a node on a cut at an end of the range, and an ordinary one isn't.
+- A grid has the points and weights to reach its degree, and `mean` and `integral` add up correctly.
 
-**Every rule that's built from a sample or a density**
-- It has no more nodes than you asked for, or than the sample has distinct values.
-- Its nodes and weights are those of its bands, in order. Without cuts, it has one band.
-- A band of n nodes reports degree 2n − 1, less one for each of its fixed ends unless it's whole. The only exception is a limited band of the fewest nodes possible, which may report degree 0. The rule's degree and outcome follow from its bands' as described above.
-- The nodes are dealt to the bands as described above. A rule labeled `:as_requested` has all that you asked for. A band labeled as limited reports a lower degree than the nodes that it was dealt would give.
-- A sample's rule is never `:limited_by_density`, and a density's is never `:whole_sample`.
-- No cut lies inside a band. In a sample's rule, each node is in the same band as a value that has weight, and each such value is in the same band as a node.
-- `rule.low` and `rule.high` are the density's own ends, or the least and greatest of the sample's values that have weight.
-- A sample with no more distinct values than `count` gets a `:whole_sample` rule, and the nodes of such a rule are exactly the values that have weight.
+## Problems
+A position counts from 0, in the list that you passed.
 
-The last three let a value be left out if its weight is under 1e-290 of the heaviest, since its share may underflow.
+| Call | Problem | Meaning |
+|-|-|-|
+| Sample or density | `:too_few_nodes` | `count` is below 1, or below 2 with both ends fixed. |
+| | `:too_few_for_bands(needed)` | `count` is below the number of bands that have weight. |
+| | `:bad_tolerance` | The tolerance isn't above 0 and below 1. |
+| | `:bad_cut(position)` | That cut is NaN. |
+| | `:no_weight` | No value has weight, or the density is 0 wherever it was evaluated. |
+| | `:nothing_verified` | Not even a band's smallest rule passed at degree 0. |
+| Sample | `:sizes_differ` | There isn't one weight for each value. |
+| | `:bad_value(position)` | That value isn't finite. |
+| | `:bad_weight(position)` | That weight is negative or isn't finite. |
+| Density | `:too_many_nodes` | `count` is above `max_splits`. |
+| | `:bad_range` | `low` isn't below `high`. |
+| | `:infinite_end` | A fixed end is infinite. |
+| | `:bad_break(position)` | That break is NaN. |
+| | `:bad_density(x)` | The density is negative, infinite or NaN at x. If x is a pole, give it as a break. |
+| | `:not_integrable` | The integral of the density, or of one band, is infinite or didn't settle to the tolerance within `max_splits`. |
+| | `:empty_end` | A fixed end's band has no weight. |
+| `convert` | `:bad_scale`, `:bad_shift` | That number isn't finite. |
+| | `:overflow` | A node or a finite edge would be too large for an F64. |
+| | `:nodes_collide` | Rounding or a scale of 0 would put a node on another, on a cut or on a density's end. |
+| | `:too_coarse` | Rounding could move a band's nodes too far for its degree, as when a band that's a millisecond wide becomes timestamps. |
+| `sparse_grid` | `:no_inputs` | There are no rules. |
+| | `:bad_degree` | The degree is negative. |
+| | `:rule_too_small(position)` | That rule is short of the grid's degree, and isn't a whole sample. |
 
-**A whole sample's rule, as it's built, cut or uncut.** Its nodes are finite and strictly increase within their bands' edges and the rule's range, each has a finite, positive weight, and a fixed end is exactly a node. That's proved outright, and doesn't rest on a check at run time. It also holds of a whole band beside others that aren't.
+## Fine print
+NOTES.md has the rarer rules.
 
-**Every converted rule**
-- Its nodes are exactly `scale * x + shift` of the original's, as F64s compute that, each with the same weight. A negative scale reverses them and the bands, and swaps the fixed ends.
-- Its finite ends and edges follow the same formula, and stay finite. Infinite ones stay infinite.
-- Its degree, outcome, tolerance and total weight are the original's, and so are each band's share, count, degree and outcome.
+### Known limits
+**These are wrong with no warning.**
+- A far, narrow peak can be missed, such as a second standard normal at 100,000. Put a break at it.
+- Weight that's 10^12 times farther out than any other is past the search toward infinity, and is lost. Put a break there too.
+- A huge shift of a long finite range can round its nodes badly, as when (1 + x)^−12 from 0 to 1e9 is shifted by 1e15. Use an infinite range, and that shift is refused.
 
-**Every grid**
-- Each point has one finite coordinate for each input, within that input's range, and no point is listed twice.
-- It's refused if there are no rules, the degree is negative, or a rule that isn't a whole sample is short of the degree. It's never refused otherwise.
+**These are refused, though they make sense.**
+- An exact conversion of one timestamp node, such as halving it, can get `:too_coarse`. Convert the data, and then build the rule.
+- Converting a value that's a rounding error from a cut, such as `3.0 * 0.1` beside 0.3, can get `:nodes_collide`. Convert the data and the cuts first.
+- A cut that's a rounding error from a pole or an end can get `:bad_density`, `:not_integrable` or degree 0. Use the very same number for both.
+- A cut where the formula underflows, such as 0.03 for x^200 (1 − x)^200, can get `:not_integrable`. Drop the cut, or rescale the formula, as in (4x (1 − x))^200.
+- 1 / √(a² − x²) gets `:not_integrable` at about half of all widths. Write it as 1 / √((a − x)(a + x)).
+- A steep pole away from 0 can get `:not_integrable`. Build the rule with the pole at 0 and `convert` it, or loosen the tolerance.
+- `sin` in a slow tail, as in (sin(x) / x)⁴, turns NaN far out and gets `:bad_density`. Use `sin_full_range`.
 
-A grid's weights, and that it has the points that it needs, are only tested.
+**These get less than you asked for, or are slow.**
+- A band that's constant but for rounding, such as one of 0.3 and 0.1 + 0.2, can give the rule degree 0. Round the values first.
+- A fixed end can cost nodes beside a huge value, or in a wide lognormal. Leave that end free if you can.
+- A grid of a large whole sample at its own degree is slow, and takes minutes for 2,000 values. Ask for a lower degree.
 
-**These inputs never get a rule**
-- too small a count for the fixed ends or the bands, a tolerance that isn't between 0 and 1, or a cut that's NaN
-- a sample with a value that isn't finite, a weight that's negative, missing or not finite, or no weight at all
-- for a density, a `low` that isn't below `high`, a fixed end that's infinite, a break that's NaN, or a count above `max_splits`
-- a scale or a shift that isn't finite, and the problem says which
+### Verification
+- At each degree, a rule's averages of a power of the distance from the median, and of the Chebyshev polynomial on the range, have to match the data's to the tolerance. Half of a density's tolerance goes to integrating it. The rule's running total of weight also has to cross the data's at every node.
+- For data far from 0, such as timestamps, the nodes' rounding is forgiven too, up to a millionth of the range. Data whose F64s are coarser than that gets a limited rule, so subtract its offset first.
+- A limited rule is the largest that passed in this call. Each count integrates a density differently, so a smaller count may give a larger rule, at a tolerance near rounding or when `max_splits` is barely enough.
+- A huge value, such as a fill value of 1e36, takes a node and leaves the others among the rest of your data. But with a single node, or more distinct huge values than get nodes, a node may be far from all of your data, as the Gaussian rule's is. It's then only right to 1e-15 of the range.
 
-Other input isn't proved to get a rule, unless it's a whole sample. Any other sample can only fail with `:nothing_verified`, and any other conversion with `:overflow`, `:nodes_collide` or `:too_coarse`. Any other density gets past the checks in this list, but may be refused later.
+### Densities
+- A density is only known where it's evaluated. A peak needs a break if it's narrower than about a thousandth of a finite range, or a hundredth of its distance from 0 in an infinite one. That holds in any units, down to 1e-30 from 0.
+- A density is integrated as its formula computes it, so write large powers with logarithms, and `1 - exp(-x)` with `expm1`. A formula may break down within about 1e-9 of an end, a break, a cut or 0, if it has almost no weight there.
+- A formula that overflows to 0 on the way to infinity is usually noticed, and gets a limited rule or `:not_integrable`. Short of a finite end or a break, that 0 is believed, so use infinity and not a huge number.
 
-## What's checked on every call
-For any band that's built and isn't whole, it's proved that the very nodes and weights that you get have passed these checks:
-- The nodes are finite and strictly increase within their band's edges and the rule's range, each has a finite, positive weight, and a fixed end is exactly a node. That they increase from each band to the next is checked for a density, and proved outright for a sample.
-- No node of a density is on a cut, unless it's a fixed end.
-- The band is verified at each degree up to the one that it reports. That's against its part of your sample at your tolerance, or against the density's integrated moments at half of it.
+### Cuts and bands
+- Cuts and breaks may come in any order and may repeat, and those outside the range are ignored. A band with no weight is left out.
+- A sample's values that are exactly on a cut are a band of their own, so your model may use `<` or `<=`.
+- Each band gets one node. Each further node goes to the band whose degree is lowest so far, or the leftmost on a tie. A band with a node for each distinct value is *whole*, and takes no more.
+- Fixed ends are the whole range's, and each costs only its own band a degree. If a density's is on a cut, your model should treat it as part of the band beside it.
+- `rule.bands` lists each band's `low`, `high`, `share`, `count`, `degree` and `outcome`, in order. `rule.degree` is the lowest of those that aren't whole, and if all are, the rule is a `:whole_sample`.
+- A limited band doesn't pass on its unused nodes. The rule is then limited too, by the density if any band is.
+- A grid is right within each combination of its inputs' bands, and each band needs the nodes that an uncut rule would. So cutting one input once about doubles the points.
 
-It's also proved that you get the largest rule that passed, of those that the call builds for that band: one of each size, up to the nodes that it was dealt. That doesn't mean that no larger rule exists.
+### Conversions
+- The total weight doesn't change, even for a density. If you want the integral over the new range, multiply by the size of the scale.
+- A negative scale turns the rule around. The nodes and bands still increase, so a fixed low end becomes a fixed high end.
+- Convert your model's thresholds as `scale * cut + shift`, so that values that were on a cut are still exactly on it.
+- A conversion never merges nodes or lowers a degree, and fails instead.
 
-A converted rule's nodes are checked to be finite and to strictly increase, and none may be rounded onto a cut beside it that's inside the range. It's proved that no conversion gets past those checks, and that its nodes are then within their bands and its range, with a fixed end exactly a node. Its moments aren't verified again.
-
-## What's only tested
-All of the arithmetic is only tested, against textbook rules, closed forms and exact sums. REVIEWS.md has the cases where it was found to go wrong.
-- Each value's share of a sample's weight, and so a whole sample's weights.
-- Each band's share of the weight, and that its edges are the nearest cuts.
-- Which of a density's bands have weight, and so that none of those goes without a node.
-- The moments that verification compares, how much error it allows, and its comparison of running totals.
-- Building the rules that are checked, and so that ordinary data gets the rule that was asked for, and that the nodes beside a huge value are in the right places.
-- The sums in `mean` and `integral`, for a rule or a grid.
-- That asking for fewer nodes wouldn't get you a larger rule than a limited one. Each count integrates a density differently, so there it might, at a tolerance near rounding or when `max_splits` is barely enough.
-- That a density is integrated accurately, is only evaluated within its range, and is refused if it's seen to be negative or infinite. Sound formulas break down within about 1e-9 of an end, a break, a cut or 0. So such a value may be ignored there, but only if the weight that's seen as close is under about 1e-8 of the whole (of its band's, with cuts), or under your tolerance. The rise of a pole isn't seen where its formula is bad all the way in.
-- That a conversion is refused if its rounding would make a degree untrue, or would put a node on a cut at an end of the range, and that ordinary conversions aren't refused.
-- That a grid reaches its degree in each combination of bands. That follows from its one-dimensional rules, and isn't checked again at run time. Its negative weights cost digits as the inputs grow: 40 inputs at degree 7 are tested to about 3e-9.
+### Size and speed
+- A million values take under 0.2 s for 10 nodes, and the time grows with values × nodes. It also grows with the square of the nodes, or their cube if rounding breaks many sizes, so a thousand nodes can take a minute.
+- A cut density takes some 20,000 evaluations for an easy band, or 30,000 for one that starts at 0.
+- Rounding doesn't build up with a sample's size. A million values are tested at a tolerance of 1e-12, and sixty million at the usual one.
+- A grid's negative weights cost digits as the inputs grow, whatever the tolerance. Forty inputs at degree 7 are tested to about 3e-9.
