@@ -3,7 +3,8 @@
 import math
 import ./band { Band }
 import ./conversion_spec {
-  are_converted_bands, is_converted, is_converted_band, keeps_off_cuts, rule_follows_bands,
+  are_converted_bands, is_converted, is_converted_band, keeps_off_cuts, keeps_order,
+  rule_follows_bands,
 }
 import ./edges { Edges }
 import ./ends { Ends }
@@ -60,7 +61,8 @@ fn Conversion.band(self, band: Band) -> Band {
   ends = @ends(band.ends)
   prove every point in points { point.weight.is_finite() and point.weight > 0.0 }
   prove every k, point in points { edges.low <= point.at <= edges.high } by {
-    stays_between(self, band.low, band.points[@source(k, points.size)].at, band.high)
+    keeps_order(band.low, band.points[@source(k, points.size)].at, @scale, @shift)
+    keeps_order(band.points[@source(k, points.size)].at, band.high, @scale, @shift)
   }
 
   prove if ends.fixes_low { points[0].at == edges.low }
@@ -143,23 +145,4 @@ fn Conversion.rounding(self, x: F64) -> F64 {
 
   // With a fraction in the scale, the product's error may itself have underflowed.
   (of_product + of_sum).abs() + if @scale == @scale.floor() { 0.0 } else { smallest_f64 }
-}
-
-proof fn stays_between(conversion: Conversion, low: F64, x: F64, high: F64) {
-  require low <= x <= high, x.is_finite(), conversion.place(x).is_finite()
-  claim if low.is_finite() and conversion.place(low).is_finite() {
-    if conversion.mirrors() {
-      conversion.place(x) <= conversion.place(low)
-    } else {
-      conversion.place(low) <= conversion.place(x)
-    }
-  }
-
-  claim if high.is_finite() and conversion.place(high).is_finite() {
-    if conversion.mirrors() {
-      conversion.place(x) >= conversion.place(high)
-    } else {
-      conversion.place(high) >= conversion.place(x)
-    }
-  }
 }

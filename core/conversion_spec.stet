@@ -77,6 +77,18 @@ pub spec fn keeps_off_cuts(given: Rule, scale: F64, shift: F64) -> Bool {
   }
 }
 
+// Rounding may make two places meet, but never pass each other.
+pub proof fn keeps_order(a: F64, b: F64, scale: F64, shift: F64) {
+  require a <= b
+  claim if (scale * a + shift).is_finite() and (scale * b + shift).is_finite() {
+    if scale < 0.0 {
+      scale * a + shift >= scale * b + shift
+    } else {
+      scale * a + shift <= scale * b + shift
+    }
+  }
+}
+
 pub proof fn rule_follows_bands(found: Rule, given: Rule, scale: F64, shift: F64) {
   require are_converted_bands(found.bands, given.bands, scale, shift)
   claim are_converted_points(points_of(found), points_of(given), scale, shift)

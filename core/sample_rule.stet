@@ -66,10 +66,17 @@ pub fn rule_for_sample(sample: Sample, cuts: Cuts, count: Int, ends: Ends, toler
     bands.push(band_for_run(sample, run, counts[k], ends.of_band(k, runs.size), tolerance))
   }
 
-  prove serves_sample(bands, sample, cuts, count, ends, tolerance)
   range = Edges { low: sample.low(), high: sample.high() }
   proof runs_are_joinable(bands, sample, runs, counts, cuts.places, ends)
   built = join(bands, range, ends, tolerance, sample.total_weight, :sample)
+  prove serves_sample(built.bands, sample, cuts, count, ends, tolerance) by {
+    prove every k, band in built.bands {
+      serves_run(band, sample, runs[k], counts[k], ends.of_band(k, runs.size), tolerance)
+    }
+
+    unfold serves_sample(built.bands, sample, cuts, count, ends, tolerance)
+  }
+
   proof counts_add_up(built, counts)
   proof whole_bands_add_up(built, sample, runs, counts, cuts.places)
   proof nodes_keep_to_runs(built, sample, runs, counts, cuts.places)
